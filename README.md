@@ -1,0 +1,2 @@
+# quorum
+Coordinates versioned reads and writes across replicas in several zones.

@@ -1,0 +1,3 @@
+// Coordinates versioned reads and writes across replicas in several zones.
+
+pub module
