@@ -2,9 +2,20 @@
 
 pub module
 
+import ./messages
 import ./records
+import ./replicas
 
 must only panic explicitly
 
 pub type Record = records.Record
 pub type Fingerprint = records.Fingerprint
+
+pub type RequestId = messages.RequestId
+pub type Message = messages.Message
+pub type Ask = messages.Ask
+pub type Reply = messages.Reply
+pub type Answer = messages.Answer
+
+pub type Response = replicas.Response
+pub type MemoryReplica = replicas.MemoryReplica
