@@ -2,11 +2,21 @@
 
 pub module
 
+import ./clusters
+import ./levels
 import ./messages
 import ./records
 import ./replicas
 
 must only panic explicitly
+
+pub type Replica = clusters.Replica
+pub type Cluster = clusters.Cluster
+pub type ClusterError = clusters.ClusterError
+
+pub type Level = levels.Level
+pub type Need = levels.Need
+pub type LevelError = levels.LevelError
 
 pub type Record = records.Record
 pub type Fingerprint = records.Fingerprint

@@ -1,0 +1,71 @@
+// Consistency levels: how many replicas have to confirm a request, and in which zones.
+import ./clusters { Cluster, Replica }
+
+pub type Level =
+  | one
+  | at_least(Int)
+  | quorum  // More than half of all the replicas.
+  | all
+  | local_one(Text)              // One replica in this zone.
+  | local_quorum(Text)           // More than half of this zone's replicas.
+  | each_quorum                  // More than half of the replicas in every zone.
+  | per_zone(List<(Text, Int)>)  // At least so many in each of these zones.
+
+// A number of replicas from one zone, or from anywhere if the zone is none.
+pub data Need { zone: Text?, count: Int }
+
+pub type LevelError = needs_nobody | too_few_replicas(Need)
+
+pub LevelError is Shown {
+  fn text(self) -> Text {
+    match self {
+      :needs_nobody => "a level has to need at least one replica, and one from each zone it names"
+      :too_few_replicas(need) => {
+        place = if need.zone is some(zone) { "zone {zone}" } else { "the cluster" }
+        "the level needs {need.count.with_noun("replica", "replicas")}, but {place} has fewer"
+      }
+    }
+  }
+}
+
+// What the level asks of this cluster. It fails if that's nothing, or more than the cluster has.
+pub fn Level.needs(self, cluster: Cluster) -> List<Need> fails LevelError {
+  replicas = cluster.replicas()
+  needs = @unchecked_needs(replicas)
+  if needs.is_empty() or needs.any(need => need.count < 1) { fail :needs_nobody }
+  for need in needs {
+    if replicas.count(replica => need.covers(replica)) < need.count { fail :too_few_replicas(need) }
+  }
+
+  needs
+}
+
+fn Level.unchecked_needs(self, replicas: [Replica]) -> List<Need> {
+  match self {
+    :one => [Need { zone: none, count: 1 }]
+    :at_least(count) => [Need { zone: none, count }]
+    :quorum => [Need { zone: none, count: replicas.size / 2 + 1 }]
+    :all => [Need { zone: none, count: replicas.size }]
+    :local_one(zone) => [Need { zone, count: 1 }]
+    :local_quorum(zone) => [majority_in(zone, replicas)]
+    :each_quorum => majority_in_each_zone(replicas)
+    :per_zone(counts) => counts.map(((zone, count)) => Need { zone, count })
+  }
+}
+
+fn majority_in(zone: Str, replicas: [Replica]) -> Need {
+  Need { zone, count: replicas.count(replica => replica.zone == zone) / 2 + 1 }
+}
+
+fn majority_in_each_zone(replicas: [Replica]) -> List<Need> {
+  var needs = List<Need>()
+  for replica in replicas {
+    if not needs.any(need => need.zone == replica.zone) {
+      needs.push(majority_in(replica.zone, replicas))
+    }
+  }
+
+  needs
+}
+
+internal fn Need.covers(self, replica: Replica) -> Bool { @zone is none or @zone == replica.zone }
