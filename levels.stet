@@ -30,6 +30,16 @@ pub LevelError is Shown {
 
 // What the level asks of this cluster. It fails if that's nothing, or more than the cluster has.
 pub fn Level.needs(self, cluster: Cluster) -> List<Need> fails LevelError {
+  claim if succeeds {
+    every names: List<Text> {
+      @is_met_by(names, cluster) == every need in result { need.is_met_by(names, cluster) }
+    }
+  }
+
+  claim if succeeds {
+    result.size > 0 and every need in result { need.count >= 1 }
+  }
+
   replicas = cluster.replicas()
   needs = @unchecked_needs(replicas)
   if needs.is_empty() or needs.any(need => need.count < 1) { fail :needs_nobody }
@@ -58,6 +68,11 @@ fn majority_in(zone: Str, replicas: [Replica]) -> Need {
 }
 
 fn majority_in_each_zone(replicas: [Replica]) -> List<Need> {
+  claim every replica in replicas { result.has(majority_in(replica.zone, replicas)) }
+  claim every need in result {
+    any replica in replicas { need == majority_in(replica.zone, replicas) }
+  }
+
   var needs = List<Need>()
   for replica in replicas {
     if not needs.any(need => need.zone == replica.zone) {
@@ -69,3 +84,32 @@ fn majority_in_each_zone(replicas: [Replica]) -> List<Need> {
 }
 
 internal fn Need.covers(self, replica: Replica) -> Bool { @zone is none or @zone == replica.zone }
+
+// What each level means, for claims. These count the cluster's replicas and not the names, so a
+// name that's repeated or unknown adds nothing.
+pub spec fn Level.is_met_by(self, names: [Text], cluster: Cluster) -> Bool {
+  replicas = cluster.replicas()
+  named = replicas.count(replica => names.has(replica.name))
+  match self {
+    :one => named >= 1
+    :at_least(count) => named >= count
+    :quorum => 2 * named > replicas.size
+    :all => named == replicas.size
+    :local_one(zone) => named_in(zone, names, replicas) >= 1
+    :local_quorum(zone) => is_majority_in(zone, names, replicas)
+    :each_quorum => every replica in replicas { is_majority_in(replica.zone, names, replicas) }
+    :per_zone(counts) => every wanted in counts { named_in(wanted.0, names, replicas) >= wanted.1 }
+  }
+}
+
+pub spec fn named_in(zone: Text, names: [Text], replicas: [Replica]) -> Int {
+  replicas.count(replica => replica.zone == zone and names.has(replica.name))
+}
+
+pub spec fn is_majority_in(zone: Text, names: [Text], replicas: [Replica]) -> Bool {
+  2 * named_in(zone, names, replicas) > replicas.count(replica => replica.zone == zone)
+}
+
+pub spec fn Need.is_met_by(self, names: [Text], cluster: Cluster) -> Bool {
+  cluster.replicas().count(replica => @covers(replica) and names.has(replica.name)) >= @count
+}

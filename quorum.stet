@@ -2,6 +2,7 @@
 
 pub module
 
+import ./ballots
 import ./clusters
 import ./levels
 import ./messages
@@ -17,6 +18,7 @@ pub type ClusterError = clusters.ClusterError
 pub type Level = levels.Level
 pub type Need = levels.Need
 pub type LevelError = levels.LevelError
+pub type Shortfall = ballots.Shortfall
 
 pub type Record = records.Record
 pub type Fingerprint = records.Fingerprint
