@@ -1,4 +1,4 @@
-import ./helpers { cluster_of }
+import ./tests/helpers { cluster_of }
 
 const names = "a1 a2 a3 b1 b2 c1"
 

@@ -1,4 +1,4 @@
-import ./helpers { cluster_of }
+import ./tests/helpers { cluster_of }
 
 fn needs_of(level: Level) -> List<(Text, Int)> {
   needs = level.needs(cluster_of("a1 b1 a2 a3 b2 c1"))

@@ -8,6 +8,8 @@ import ./levels
 import ./messages
 import ./records
 import ./replicas
+import ./requests
+import ./writes { Write }
 
 must only panic explicitly
 
@@ -31,3 +33,64 @@ pub type Answer = messages.Answer
 
 pub type Response = replicas.Response
 pub type MemoryReplica = replicas.MemoryReplica
+
+pub type Step = requests.Step
+pub type Outcome = requests.Outcome
+pub type Verdict = requests.Verdict
+
+// Runs any number of requests at once. It does no input or output, and has no clock.
+pub type Coordinator { session: Int, next_number: Int = 1, pending: Map<RequestId, Write> = Map() }
+
+// The session has to differ from that of any coordinator whose replies might reach this one, such
+// as its own last run. A random number will do.
+pub fn Coordinator.new(session: Int) -> Coordinator { Coordinator { session } }
+
+// Begins to write a record, or a deletion, to all of the cluster's replicas.
+pub fn Coordinator.write(
+  edit self,
+  cluster: Cluster,
+  key: [u8],
+  take record: Record,
+  level: Level,
+) -> Step fails LevelError {
+  (write, step) = Write.start(@new_request(cluster, key, level), record)
+  @pending[step.request] = write
+  step
+}
+
+// Takes any reply, even a late, repeated or unknown one. If a message can't be sent, pass
+// `message.reply(:failed)`, so that its request needn't wait for the timer.
+pub fn Coordinator.receive(edit self, reply: Reply) -> Step {
+  edit write = @pending.get(reply.request) else return idle(reply.request)
+  step = write.receive(reply)
+  if step.is_finished { @pending.swap_remove(reply.request) }
+  step
+}
+
+// Gives up on the replicas that a request is waiting for.
+pub fn Coordinator.time_out(edit self, request: RequestId) -> Step {
+  edit write = @pending.get(request) else return idle(request)
+  step = write.time_out()
+  if step.is_finished { @pending.swap_remove(request) }
+  step
+}
+
+// The requests that are still waiting for a reply or a timeout.
+pub fn Coordinator.unfinished(self) -> List<RequestId> { @pending.keys() }
+
+fn Coordinator.new_request(
+  edit self,
+  cluster: Cluster,
+  key: [u8],
+  level: Level,
+) -> requests.Request {
+  ballot = ballots.Ballot(cluster, level)
+  requests.Request(@new_id(), key, ballot)
+}
+
+fn Coordinator.new_id(edit self) -> RequestId {
+  @next_number += 1
+  RequestId { session: @session, number: @next_number - 1 }
+}
+
+fn idle(request: RequestId) -> Step { Step { request, is_finished: true } }

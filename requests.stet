@@ -1,0 +1,87 @@
+// What reads and writes have in common: whom they ask, which replies are theirs, and how they end.
+import ./ballots { Ballot, Shortfall }
+import ./messages { Ask, Message, Reply, RequestId }
+import ./records { Fingerprint, is_older }
+
+pub type Verdict =
+  | written
+  // The level was met, but a replica already held this newer record, so the write loses to it.
+  | superseded(Fingerprint)
+  // The level wasn't met. A write that fails isn't undone, and may still be read later.
+  | failed(List<Shortfall>)
+
+// `confirmed` names the replicas that had confirmed by then, in the cluster's order.
+pub data Outcome { verdict: Verdict, confirmed: List<Text> }
+
+pub fn Outcome.is_success(self) -> Bool { @verdict is not :failed(_) }
+
+// What the caller has to do next for one request.
+pub data Step {
+  request: RequestId,
+  // Send these, and if there are any, start the request's timer again.
+  messages: List<Message> = [],
+  // Exactly one of a request's steps has this. Its work may go on afterward.
+  outcome: Outcome? = none,
+  // The request is waiting for nothing more, so its timer can be stopped.
+  is_finished: Bool = false,
+}
+
+pub type Request {
+  pub readonly id: RequestId,
+  pub readonly key: List<u8>,
+  pub readonly ballot: Ballot,
+  pub readonly has_outcome: Bool = false,
+  // Every reply that it has been given.
+  pub readonly heard: ProofOnly<List<Reply>> = proof_only([]),
+}
+
+pub fn Request.new(id: RequestId, key: [u8], take ballot: Ballot) -> Request {
+  Request { id, key: copy key, ballot }
+}
+
+pub fn Request.size(self) -> Int { @ballot.replicas().size }
+
+pub fn Request.name_at(self, at: Int) -> Str {
+  require 0 <= at < @size()
+
+  @ballot.replicas()[at].name
+}
+
+pub fn Request.message(self, at: Int, take ask: Ask) -> Message {
+  require 0 <= at < @size()
+
+  Message { request: @id, to: @name_at(at), key: @key, ask }
+}
+
+// Returns the position of the replica that sent the reply, or none if it isn't about this request.
+pub fn Request.hear(edit self, reply: Reply) -> Int? {
+  @heard = proof_only(@heard + [reply])
+  if reply.request == @id and reply.key == @key {
+    @ballot.cluster.position(reply.from)
+  } else {
+    none
+  }
+}
+
+// Returns the outcome, the first time that there is one. That's `success` once the confirmed
+// replicas meet the level, or a failure once even those that might still confirm would be too few.
+pub fn Request.conclude(
+  edit self,
+  confirmed: [Bool],
+  possible: [Bool],
+  take success: Verdict?,
+) -> Outcome? {
+  require confirmed.size == @size() and possible.size == @size()
+
+  if @has_outcome { return none }
+  verdict = if success is some(earned) and @ballot.is_met(confirmed) {
+    earned
+  } else if not @ballot.is_met(possible) {
+    Verdict.failed(@ballot.shortfalls(confirmed))
+  } else {
+    return none
+  }
+
+  @has_outcome = true
+  Outcome { verdict, confirmed: @ballot.voters(confirmed) }
+}

@@ -1,0 +1,94 @@
+import quorum { Coordinator, Need, Outcome, Record, Reply, Shortfall }
+import ./helpers { Bench }
+
+fn written(confirmed: List<Text>) -> Outcome { Outcome { verdict: :written, confirmed } }
+
+test "a write goes to every replica, and succeeds as soon as the level is met" {
+  var bench = Bench("a1 a2 b1")
+  start = bench.write(Record(1, "x"), :quorum)
+  expect start.messages.map(message => message.to) == ["a1", "a2", "b1"]
+  expect bench.deliver("b1").outcome is none
+
+  second = bench.deliver("a1")
+  expect second.outcome == written(["a1", "b1"]) and not second.is_finished
+  expect bench.coordinator.unfinished() == [start.request]
+
+  last = bench.deliver("a2")
+  expect last.outcome is none and last.is_finished
+  expect bench.coordinator.unfinished().is_empty()
+  expect bench.held_by("a2") == Record(1, "x")
+}
+
+test "a repeated confirmation counts once" {
+  var bench = Bench("a1 a2 a3")
+  _ = bench.write(Record(1, "x"), :quorum)
+  reply = bench.reply_of("a1")
+  for _ in 0..3 { expect bench.receive(reply).outcome is none }
+}
+
+test "a reply from a stranger, or about another key, request or session, counts for nothing" {
+  var bench = Bench("a1")
+  _ = bench.write(Record(1, "x"), :one)
+  reply = bench.reply_of("a1")
+  var stray = copy reply
+  match each(0..4) {
+    0 => stray.from = "a9"
+    1 => stray.key = ['j']
+    2 => stray.request.number += 1
+    else => stray.request.session += 1
+  }
+
+  expect bench.receive(stray).outcome is none
+  expect bench.receive(reply).outcome == written(["a1"])
+}
+
+test "a replica that answers with an older record hasn't confirmed" {
+  var bench = Bench("a1")
+  _ = bench.write(Record(2, "x"), :one)
+  step = bench.receive(bench.lose("a1").reply(:fingerprint(Record(1, "x").fingerprint)))
+  expect step.outcome?.is_success() == false
+}
+
+test "each zone needs its own quorum" {
+  var bench = Bench("a1 a2 a3 b1 b2 b3")
+  _ = bench.write(Record(1, "x"), :each_quorum)
+  for name in ["a1", "a2", "a3", "b1"] { expect bench.deliver(name).outcome is none }
+  expect bench.deliver("b3").outcome == written(["a1", "a2", "a3", "b1", "b3"])
+}
+
+test "a write fails as soon as it can't succeed, and says where it fell short" {
+  var bench = Bench("a1 a2 a3 b1")
+  _ = bench.write(Record(1, "x"), :local_quorum("a"))
+  expect bench.deliver("a1").outcome is none
+  expect bench.refuse("a2").outcome is none
+
+  step = bench.refuse("a3")
+  shortfall = Shortfall { need: Need { zone: "a", count: 2 }, confirmed: 1 }
+  expect step.outcome == Outcome { verdict: :failed([shortfall]), confirmed: ["a1"] }
+  expect not step.is_finished
+}
+
+test "a timeout ends a write, and a late confirmation doesn't give it a second outcome" {
+  var bench = Bench("a1 a2 a3")
+  request = bench.write(Record(1, "x"), :quorum).request
+  _ = bench.deliver("a1")
+  step = bench.time_out(request)
+  expect step.outcome?.is_success() == false and step.is_finished
+  expect bench.deliver("a2").outcome is none and bench.time_out(request).outcome is none
+}
+
+test "a write that loses to a newer version says so" {
+  var bench = Bench("a1 a2 a3")
+  newer = Record(9, "new")
+  bench.plant("a2", newer)
+  _ = bench.write(Record(1, "x"), :quorum)
+  _ = bench.deliver("a2")
+  expect bench.deliver("a1").outcome?.verdict == :superseded(newer.fingerprint)
+  expect bench.held_by("a2") == newer
+}
+
+test "a level that can't be met starts nothing" {
+  var bench = Bench("a1 a2")
+  expect bench.write(Record(1, "x"), :at_least(3)) fails :too_few_replicas(_)
+  expect bench.coordinator.unfinished().is_empty()
+}
