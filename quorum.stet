@@ -4,6 +4,7 @@ pub module
 
 import ./ballots
 import ./clusters
+import ./hints
 import ./levels
 import ./messages
 import ./records
@@ -34,12 +35,20 @@ pub type Answer = messages.Answer
 pub type Response = replicas.Response
 pub type MemoryReplica = replicas.MemoryReplica
 
+pub type Hint = hints.Hint
+pub type Hints = hints.Hints
+
 pub type Step = requests.Step
 pub type Outcome = requests.Outcome
 pub type Verdict = requests.Verdict
 
 // Runs any number of requests at once. It does no input or output, and has no clock.
-pub type Coordinator { session: Int, next_number: Int = 1, pending: Map<RequestId, Write> = Map() }
+pub type Coordinator {
+  session: Int,
+  next_number: Int = 1,
+  pending: Map<RequestId, Write> = Map(),
+  pub hints: Hints = Hints(),
+}
 
 // The session has to differ from that of any coordinator whose replies might reach this one, such
 // as its own last run. A random number will do.
@@ -61,9 +70,10 @@ pub fn Coordinator.write(
 // Takes any reply, even a late, repeated or unknown one. If a message can't be sent, pass
 // `message.reply(:failed)`, so that its request needn't wait for the timer.
 pub fn Coordinator.receive(edit self, reply: Reply) -> Step {
+  @hints.settle(reply)
   edit write = @pending.get(reply.request) else return idle(reply.request)
   step = write.receive(reply)
-  if step.is_finished { @pending.swap_remove(reply.request) }
+  @note(step)
   step
 }
 
@@ -71,12 +81,24 @@ pub fn Coordinator.receive(edit self, reply: Reply) -> Step {
 pub fn Coordinator.time_out(edit self, request: RequestId) -> Step {
   edit write = @pending.get(request) else return idle(request)
   step = write.time_out()
-  if step.is_finished { @pending.swap_remove(request) }
+  @note(step)
   step
+}
+
+// Returns messages for up to `limit` of the writes that a replica missed. Pass their replies to
+// `receive`. They need no timer, since a hint stays until it's confirmed: just call this again.
+pub fn Coordinator.deliver_hints(edit self, replica: Str, limit: Size) -> List<Message> {
+  request = @new_id()
+  @hints.next_batch(request, replica, limit)
 }
 
 // The requests that are still waiting for a reply or a timeout.
 pub fn Coordinator.unfinished(self) -> List<RequestId> { @pending.keys() }
+
+fn Coordinator.note(edit self, step: Step) {
+  for hint in step.hints { @hints.add(hint) }
+  if step.is_finished { @pending.swap_remove(step.request) }
+}
 
 fn Coordinator.new_request(
   edit self,

@@ -1,5 +1,6 @@
 // What reads and writes have in common: whom they ask, which replies are theirs, and how they end.
 import ./ballots { Ballot, Shortfall }
+import ./hints { Hint }
 import ./messages { Ask, Message, Reply, RequestId }
 import ./records { Fingerprint, is_older }
 
@@ -22,6 +23,9 @@ pub data Step {
   messages: List<Message> = [],
   // Exactly one of a request's steps has this. Its work may go on afterward.
   outcome: Outcome? = none,
+  // The writes that replicas have just missed. The coordinator already keeps these in memory, and
+  // lists them for a caller who wants to save them too.
+  hints: List<Hint> = [],
   // The request is waiting for nothing more, so its timer can be stopped.
   is_finished: Bool = false,
 }

@@ -1,4 +1,5 @@
 // One write: it goes to every replica, and succeeds once enough of them hold it.
+import ./hints { Hint }
 import ./messages { Reply }
 import ./records { Fingerprint, Record, is_older }
 import ./requests { Request, Step, Verdict }
@@ -21,34 +22,44 @@ pub fn Write.start(take request: Request, take record: Record) -> (Write, Step) 
 }
 
 pub fn Write.receive(edit self, reply: Reply) -> Step {
+  var hints = List<Hint>()
   if @request.hear(reply) is some(at) {
     held = reply.answer.held()
     if not is_older(held, @record.fingerprint) {
       @statuses[at] = :confirmed
       if held != @record.fingerprint and is_older(@newer, held) { @newer = held }
     } else if @statuses[at] is :waiting {
-      @statuses[at] = :missed
+      hints.push(@give_up_on(at))
     }
   }
 
-  @next_step()
+  @next_step(hints)
 }
 
 pub fn Write.time_out(edit self) -> Step {
-  for edit status in @statuses {
-    if status is :waiting { status = :missed }
+  var hints = List<Hint>()
+  for at in 0..@statuses.size {
+    if @statuses[at] is :waiting { hints.push(@give_up_on(at)) }
   }
 
-  @next_step()
+  @next_step(hints)
 }
 
-fn Write.next_step(edit self) -> Step {
+fn Write.give_up_on(edit self, at: Int) -> Hint {
+  require 0 <= at < @statuses.size
+
+  @statuses[at] = :missed
+  Hint { to: @request.name_at(at), key: @request.key, record: @record }
+}
+
+fn Write.next_step(edit self, take hints: List<Hint>) -> Step {
   confirmed = @statuses.map(status => status is :confirmed)
   possible = @statuses.map(status => status is not :missed)
   success: Verdict = if @newer is some(newer) { :superseded(newer) } else { :written }
   Step {
     request: @request.id,
     outcome: @request.conclude(confirmed, possible, success),
+    hints,
     is_finished: not @statuses.has(:waiting),
   }
 }

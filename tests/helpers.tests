@@ -35,6 +35,10 @@ pub fn Bench.write(edit self, record: Record, level: quorum.Level) -> Step {
   @send(@coordinator.write(@cluster, "k", record, level))
 }
 
+pub fn Bench.send_hints(edit self, name: Str) {
+  @in_flight.extend(@coordinator.deliver_hints(name, 100))
+}
+
 // Has a replica handle the oldest message for it, and returns the reply without passing it on.
 pub fn Bench.reply_of(edit self, name: Str) -> Reply {
   message = @lose(name)

@@ -1,0 +1,66 @@
+// Writes that replicas missed, kept until they can be delivered.
+import ./messages { Ask, Message, Reply, RequestId }
+import ./records { Fingerprint, Record, is_older }
+
+pub data Hint { to: Text, key: List<u8>, record: Record }
+
+// The next delivery starts at `cursor`, so a hint that's always refused can't hold up the others.
+type Backlog { records: Map<List<u8>, Record> = Map(), cursor: Size = 0 }
+
+// Holds the newest missed record for each replica and key.
+pub type Hints { backlogs: Map<Text, Backlog> = Map() }
+
+internal fn Hints.new() -> Hints { Hints {} }
+
+pub fn Hints.get(self, replica: Str, key: [u8]) -> read Record? {
+  (try @backlogs.get(replica)).records.get(key)
+}
+
+pub fn Hints.count(self, replica: Str) -> Size { @backlogs.get(replica)?.records.size else 0 }
+
+// The replicas that have hints waiting.
+pub fn Hints.replicas(self) -> List<Text> { @backlogs.keys() }
+
+pub fn Hints.all(self) -> List<Hint> {
+  var hints = List<Hint>()
+  for to, backlog in @backlogs {
+    for key, record in backlog.records { hints.push(Hint { to, key, record }) }
+  }
+
+  hints
+}
+
+// Keeps a hint, unless there's a newer one for its replica and key. The coordinator adds its own,
+// so this is for restoring saved ones.
+pub fn Hints.add(edit self, hint: Hint) {
+  if is_older(@get(hint.to, hint.key)?.fingerprint, hint.record.fingerprint) {
+    @backlogs.get_or_insert(hint.to, Backlog {}).records[hint.key] = hint.record
+  }
+}
+
+// Forgets a replica's hints, as when it has left for good.
+pub fn Hints.drop(edit self, replica: Str) { @backlogs.swap_remove(replica) }
+
+// Forgets the hint that this reply shows to be no longer needed, if there is one.
+internal fn Hints.settle(edit self, reply: Reply) {
+  edit backlog = @backlogs.get(reply.from) else return
+  hinted = backlog.records.get(reply.key) else return
+  if is_older(reply.answer.held(), hinted.fingerprint) { return }
+
+  backlog.records.swap_remove(reply.key)
+  if backlog.records.is_empty() { @backlogs.swap_remove(reply.from) }
+}
+
+// Returns messages for the next few of a replica's hints. Those stay until they're settled.
+internal fn Hints.next_batch(edit self, request: RequestId, to: Str, limit: Size) -> List<Message> {
+  edit backlog = @backlogs.get(to) else return []
+  var messages = List<Message>()
+  for _ in 0..min(limit, backlog.records.size) {
+    at = if backlog.cursor < backlog.records.size { backlog.cursor } else { 0 }
+    ask: Ask = :store(backlog.records.value_at(at))
+    messages.push(Message { request, to, key: backlog.records.key_at(at), ask })
+    backlog.cursor = at + 1
+  }
+
+  messages
+}

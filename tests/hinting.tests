@@ -1,0 +1,116 @@
+import quorum { Coordinator, Hint, MemoryReplica, Record }
+import ./helpers { Bench }
+
+fn Bench.hint_for(self, name: Str) -> Record? { @coordinator.hints.get(name, "k") }
+
+fn Bench.miss(edit self, record: Record) {
+  _ = @write(record, :one)
+  _ = @refuse("a1")
+}
+
+test "a replica that fails or is silent gets a hint, even after the write has succeeded" {
+  var bench = Bench("a1 a2 b1")
+  record = Record(1, "x")
+  request = bench.write(record, :one).request
+  expect bench.deliver("a1").outcome?.verdict == :written
+  expect bench.refuse("a2").hints == [Hint { to: "a2", key: ['k'], record }]
+  expect bench.time_out(request).hints == [Hint { to: "b1", key: ['k'], record }]
+  expect bench.coordinator.hints.replicas() == ["a2", "b1"]
+}
+
+test "hints don't count toward the level" {
+  var bench = Bench("a1 a2 a3")
+  request = bench.write(Record(1, "x"), :quorum).request
+  _ = bench.deliver("a1")
+  outcome = bench.time_out(request).outcome
+  expect outcome?.is_success() == false and outcome?.confirmed == ["a1"]
+  expect bench.coordinator.hints.all().size == 2
+}
+
+test "a hint stays until its replica confirms it" {
+  var bench = Bench("a1")
+  bench.miss(Record(1, "x"))
+  for _ in 0..3 { bench.send_hints("a1") }
+  _ = bench.lose("a1")
+  _ = bench.refuse("a1")
+  expect bench.hint_for("a1") == Record(1, "x")
+
+  _ = bench.deliver("a1")
+  expect bench.held_by("a1") == Record(1, "x")
+  expect bench.coordinator.hints.replicas().is_empty()
+}
+
+test "a confirmation that comes after the timeout clears the hint" {
+  var bench = Bench("a1")
+  _ = bench.time_out(bench.write(Record(1, "x"), :one).request)
+  _ = bench.deliver("a1")
+  expect bench.hint_for("a1") is none
+}
+
+test "a failure that comes after a confirmation leaves no hint" {
+  var bench = Bench("a1 a2")
+  start = bench.write(Record(1, "x"), :all)
+  _ = bench.deliver("a1")
+  _ = bench.receive(start.messages[0].reply(:failed))
+  expect bench.deliver("a2").outcome?.verdict == :written and bench.hint_for("a1") is none
+}
+
+test "only the newest missed write of a key is kept" {
+  var bench = Bench("a1")
+  for record in [Record(1, "x"), Record.deletion(3), Record(2, "y")] { bench.miss(record) }
+  expect bench.coordinator.hints.all().map(hint => hint.record) == [Record.deletion(3)]
+}
+
+test "confirming an older hint doesn't clear the one that replaced it" {
+  var bench = Bench("a1")
+  bench.miss(Record(1, "x"))
+  bench.send_hints("a1")
+  confirmation = bench.reply_of("a1")
+  bench.miss(Record(2, "y"))
+  _ = bench.receive(confirmation)
+  expect bench.hint_for("a1") == Record(2, "y")
+}
+
+test "a hint for a replica that has moved on changes nothing, and is cleared" {
+  var bench = Bench("a1")
+  bench.miss(Record(1, "x"))
+  bench.plant("a1", Record(2, "y"))
+  bench.send_hints("a1")
+  _ = bench.deliver("a1")
+  expect bench.held_by("a1") == Record(2, "y") and bench.hint_for("a1") is none
+}
+
+test "dropping one replica's hints leaves the others" {
+  var bench = Bench("a1 a2")
+  _ = bench.time_out(bench.write(Record(1, "x"), :one).request)
+  bench.coordinator.hints.drop("a1")
+  expect bench.coordinator.hints.count("a1") == 0 and bench.coordinator.hints.count("a2") == 1
+  expect bench.coordinator.deliver_hints("a1", 10).is_empty()
+}
+
+type BatchSize = Int where 1 <= it <= 5
+
+test "hints that are always refused don't hold up the rest" (
+  refused: [Bool; 12],
+  limit: BatchSize,
+) {
+  var coordinator = Coordinator(1), replica = MemoryReplica()
+  for key in 0..12 {
+    coordinator.hints.add(Hint { to: "a1", key: [u8(key)], record: Record(1, "x") })
+  }
+
+  for _ in 0..12 * 12 {
+    batch = coordinator.deliver_hints("a1", limit)
+    expect Set.of(batch.map(message => message.key)).size == batch.size
+    expect batch.size == min(limit, coordinator.hints.count("a1"))
+    for message in batch {
+      reply = if refused[message.key[0]] { message.reply(:failed) } else { replica.handle(message) }
+      _ = coordinator.receive(reply)
+    }
+  }
+
+  for key in 0..12 {
+    expect (coordinator.hints.get("a1", [u8(key)]) is not none) == refused[key]
+    expect (replica.get([u8(key)]) is none) == refused[key]
+  }
+}
