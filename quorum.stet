@@ -7,6 +7,7 @@ import ./clusters
 import ./hints
 import ./levels
 import ./messages
+import ./reads { Read }
 import ./records
 import ./replicas
 import ./requests
@@ -42,11 +43,13 @@ pub type Step = requests.Step
 pub type Outcome = requests.Outcome
 pub type Verdict = requests.Verdict
 
+type Operation = reading(Read) | writing(Write)
+
 // Runs any number of requests at once. It does no input or output, and has no clock.
 pub type Coordinator {
   session: Int,
   next_number: Int = 1,
-  pending: Map<RequestId, Write> = Map(),
+  pending: Map<RequestId, Operation> = Map(),
   pub hints: Hints = Hints(),
 }
 
@@ -63,7 +66,15 @@ pub fn Coordinator.write(
   level: Level,
 ) -> Step fails LevelError {
   (write, step) = Write.start(@new_request(cluster, key, level), record)
-  @pending[step.request] = write
+  @pending[step.request] = :writing(write)
+  step
+}
+
+// Begins to read a key from the replicas in the level's zones.
+pub fn Coordinator.read(edit self, cluster: Cluster, key: [u8], level: Level) -> Step
+    fails LevelError {
+  (reading, step) = Read.start(@new_request(cluster, key, level))
+  @pending[step.request] = :reading(reading)
   step
 }
 
@@ -71,16 +82,25 @@ pub fn Coordinator.write(
 // `message.reply(:failed)`, so that its request needn't wait for the timer.
 pub fn Coordinator.receive(edit self, reply: Reply) -> Step {
   @hints.settle(reply)
-  edit write = @pending.get(reply.request) else return idle(reply.request)
-  step = write.receive(reply)
+  edit operation = @pending.get(reply.request) else return idle(reply.request)
+  step = match edit operation {
+    :reading(reading) => reading.receive(reply)
+    :writing(write) => write.receive(reply)
+  }
+
   @note(step)
   step
 }
 
-// Gives up on the replicas that a request is waiting for.
+// Gives up on the replicas that a request is waiting for. A read may turn to another
+// replica for the record, so this can return messages too.
 pub fn Coordinator.time_out(edit self, request: RequestId) -> Step {
-  edit write = @pending.get(request) else return idle(request)
-  step = write.time_out()
+  edit operation = @pending.get(request) else return idle(request)
+  step = match edit operation {
+    :reading(reading) => reading.time_out()
+    :writing(write) => write.time_out()
+  }
+
   @note(step)
   step
 }

@@ -2,12 +2,14 @@
 import ./ballots { Ballot, Shortfall }
 import ./hints { Hint }
 import ./messages { Ask, Message, Reply, RequestId }
-import ./records { Fingerprint, is_older }
+import ./records { Fingerprint, Record }
 
 pub type Verdict =
   | written
   // The level was met, but a replica already held this newer record, so the write loses to it.
   | superseded(Fingerprint)
+  // The newest record, which may be a deletion, or none if the key was never written.
+  | read(Record?)
   // The level wasn't met. A write that fails isn't undone, and may still be read later.
   | failed(List<Shortfall>)
 

@@ -1,5 +1,5 @@
 import quorum {
-  Cluster, Coordinator, MemoryReplica, Message, Record, Replica, Reply, RequestId, Step,
+  Cluster, Coordinator, Level, MemoryReplica, Message, Record, Replica, Reply, RequestId, Step,
 }
 
 // Makes a cluster from names such as "a1 a2 b1", whose first letters are their zones.
@@ -31,8 +31,12 @@ pub fn Bench.plant(edit self, names: Str, record: Record) {
 
 pub fn Bench.held_by(self, name: Str) -> Record? { @replicas[name].get("k") }
 
-pub fn Bench.write(edit self, record: Record, level: quorum.Level) -> Step {
+pub fn Bench.write(edit self, record: Record, level: Level) -> Step {
   @send(@coordinator.write(@cluster, "k", record, level))
+}
+
+pub fn Bench.read(edit self, level: Level) -> Step {
+  @send(@coordinator.read(@cluster, "k", level))
 }
 
 pub fn Bench.send_hints(edit self, name: Str) {

@@ -1,0 +1,150 @@
+// One read. It asks one replica for its record and the others for fingerprints, fetches the newest
+// record if that's elsewhere, and repairs stale replicas. It succeeds once enough of them hold that
+// record, and goes on repairing those that answer later.
+import ./messages { Answer, Message, Reply }
+import ./records { Fingerprint, Record, is_older }
+import ./requests { Request, Step, Verdict }
+
+// A read waits for at most one answer from a replica at a time.
+type Status =
+  | awaiting_fingerprint
+  | awaiting_record
+  | awaiting_repair(Fingerprint)
+  | idle
+  | absent  // It failed, timed out or is outside the level's zones, and is sent nothing more.
+
+// What a replica has told this read that it holds. The result has to be as new as `first`, and not
+// as `newest`, or else a steady stream of writes could keep a read from ever ending.
+data Report { first: Fingerprint?, newest: Fingerprint? }
+
+data Peer { status: Status, report: Report? = none }
+
+pub type Read {
+  pub readonly request: Request,
+  peers: List<Peer>,
+  // The newest full record that it has been sent.
+  best: Record? = none,
+} where peers.size == request.size()
+
+pub fn Read.start(take request: Request) -> (Read, Step) {
+  var peers = List<Peer>(), messages = List<Message>()
+  for at, replica in request.ballot.replicas() {
+    if not request.ballot.involves(replica) {
+      peers.push(Peer { status: :absent })
+    } else if messages.is_empty() {
+      peers.push(Peer { status: :awaiting_record })
+      messages.push(request.message(at, :send_record))
+    } else {
+      peers.push(Peer { status: :awaiting_fingerprint })
+      messages.push(request.message(at, :send_fingerprint))
+    }
+  }
+
+  step = Step { request: request.id, messages }
+  (Read { request, peers }, step)
+}
+
+pub fn Read.receive(edit self, reply: Reply) -> Step {
+  if @request.hear(reply) is some(at) {
+    @peers[at] = @peers[at].after(reply.answer)
+    if reply.answer is :record(record) and is_older(@best?.fingerprint, record?.fingerprint) {
+      @best = record
+    }
+  }
+
+  @next_step()
+}
+
+pub fn Read.time_out(edit self) -> Step {
+  @peers = @peers.map(peer => peer.after(:failed))
+  @next_step()
+}
+
+fn Read.next_step(edit self) -> Step {
+  best = @best?.fingerprint
+  has_newest = not @peers.any(peer => peer.is_ahead_of(best))
+  messages = if has_newest { @repair() } else { @fetch() }
+
+  confirmed = @peers.map(peer => peer.confirms(best))
+  possible = @peers.map(peer => peer.status is not :absent or peer.confirms(best))
+  success: Verdict? = if has_newest { Verdict.read(@best) } else { none }
+  Step {
+    request: @request.id,
+    messages,
+    outcome: @request.conclude(confirmed, possible, success),
+    is_finished: not @peers.any(peer => peer.is_awaited()),
+  }
+}
+
+// Asks the replica with the newest fingerprint for its record, unless a record is on its way.
+fn Read.fetch(edit self) -> List<Message> {
+  if @peers.any(peer => peer.status is :awaiting_record) { return [] }
+
+  var source: Int? = none, newest = @best?.fingerprint
+  for at, peer in @peers {
+    if peer.is_ahead_of(newest) {
+      source = at
+      newest = peer.report?.first
+    }
+  }
+
+  at = source else return []
+  @peers[at].status = :awaiting_record
+  [@request.message(at, :send_record)]
+}
+
+// Sends the best record to each idle replica that has reported only older ones.
+fn Read.repair(edit self) -> List<Message> {
+  record = @best else return []
+  var messages = List<Message>()
+  for at in 0..@peers.size {
+    if @peers[at].needs_repair(record.fingerprint) {
+      @peers[at].status = :awaiting_repair(record.fingerprint)
+      messages.push(@request.message(at, :store(record)))
+    }
+  }
+
+  messages
+}
+
+// An answer may be a repeat of an earlier one, so it only ends a wait if it's what was asked for.
+fn Peer.after(self, answer: Answer) -> Peer {
+  if answer is :failed {
+    return if @is_awaited() { Peer { ..self, status: :absent } } else { self }
+  }
+
+  held = answer.held()
+  var report = @report else Report { first: held, newest: held }
+  if is_older(report.newest, held) { report.newest = held }
+  status: Status = match @status {
+    :awaiting_fingerprint => :idle
+    :awaiting_repair(sent) if not is_older(held, sent) => :idle
+    // One that has lost the record that it reported would otherwise be asked for it forever.
+    :awaiting_record if answer is :record(_) => if is_older(held, report.first) {
+      :absent
+    } else {
+      :idle
+    }
+    else => @status
+  }
+
+  Peer { status, report }
+}
+
+fn Peer.is_awaited(self) -> Bool { @status is not (:idle | :absent) }
+
+// Whether the read has to get this replica's record before it can end with `best`.
+fn Peer.is_ahead_of(self, best: Fingerprint?) -> Bool {
+  @status is not :absent and @report is some(report) and is_older(best, report.first)
+}
+
+fn Peer.needs_repair(self, best: Fingerprint) -> Bool {
+  @status is :idle and @report is some(report) and is_older(report.newest, best)
+}
+
+// Whether the replica had nothing newer than `best` at first, and has nothing older now. The first
+// half keeps this read from missing an earlier write, and the second keeps later reads from
+// missing this record.
+fn Peer.confirms(self, best: Fingerprint?) -> Bool {
+  @report is some(report) and not is_older(best, report.first) and not is_older(report.newest, best)
+}

@@ -1,0 +1,171 @@
+import quorum { Ask, Need, Outcome, Record, Shortfall, Step }
+import ./helpers { Bench }
+
+fn version(number: Int) -> Record { Record(number, "value {number}") }
+
+fn asks(step: Step) -> List<(Text, Ask)> { step.messages.map(message => (message.to, message.ask)) }
+
+fn found(record: Record?, confirmed: List<Text>) -> Outcome {
+  Outcome { verdict: :read(record), confirmed }
+}
+
+// Three replicas that hold these versions, where 0 stands for nothing.
+fn holding(versions: [Int; 3]) -> Bench {
+  var bench = Bench("a1 a2 a3")
+  for at, number in versions {
+    if number > 0 { bench.plant("a{at + 1}", version(number)) }
+  }
+
+  bench
+}
+
+test "replicas that agree cost one record, and a fingerprint from each of the others" {
+  var bench = holding([1, 1, 1])
+  expect asks(bench.read(:quorum))
+    == [("a1", :send_record), ("a2", :send_fingerprint), ("a3", :send_fingerprint)]
+  expect bench.deliver("a3").outcome is none
+  expect bench.deliver("a1").outcome == found(version(1), ["a1", "a3"])
+  expect bench.deliver("a2").is_finished and bench.in_flight.is_empty()
+}
+
+test "a key that was never written needs no record" {
+  var bench = holding([0, 0, 0])
+  _ = bench.read(:quorum)
+  _ = bench.deliver("a2")
+  expect bench.deliver("a3").outcome == found(none, ["a2", "a3"])
+}
+
+test "a newer record is fetched, and only returned once a quorum holds it" {
+  var bench = holding([1, 2, 1])
+  _ = bench.read(:quorum)
+  _ = bench.deliver("a1")
+  mismatch = bench.deliver("a2")
+  expect asks(mismatch) == [("a2", :send_record)] and mismatch.outcome is none
+
+  fetched = bench.deliver("a2")
+  expect asks(fetched) == [("a1", :store(version(2)))] and fetched.outcome is none
+  expect bench.deliver("a1").outcome == found(version(2), ["a1", "a2"])
+}
+
+test "only the newest of several mismatches is fetched" {
+  var bench = holding([1, 2, 3])
+  _ = bench.read(:all)
+  for name in ["a2", "a3"] { expect bench.deliver(name).messages.is_empty() }
+  expect asks(bench.deliver("a1")) == [("a3", :send_record)]
+  expect asks(bench.deliver("a3")) == [("a1", :store(version(3))), ("a2", :store(version(3)))]
+}
+
+test "a read fails if its repair isn't confirmed" {
+  var bench = holding([2, 1, 1])
+  request = bench.read(:quorum).request
+  for name in ["a1", "a2", "a3"] { expect bench.deliver(name).outcome is none }
+  shortfall = Shortfall { need: Need { zone: none, count: 2 }, confirmed: 1 }
+  step = bench.time_out(request)
+  expect step.outcome == Outcome { verdict: :failed([shortfall]), confirmed: ["a1"] }
+  expect step.is_finished
+}
+
+test "a repeated fingerprint isn't taken for a confirmed repair" {
+  var bench = holding([2, 1, 1])
+  _ = bench.read(:quorum)
+  _ = bench.deliver("a1")
+  stale = bench.reply_of("a2")
+  expect asks(bench.receive(stale)) == [("a2", :store(version(2)))]
+  again = bench.receive(stale)
+  expect again.outcome is none and again.messages.is_empty()
+}
+
+test "a stale replica that answers after the outcome is still repaired" {
+  var bench = holding([2, 2, each(0, 1)])
+  _ = bench.read(:quorum)
+  _ = bench.deliver("a1")
+  expect bench.deliver("a2").outcome == found(version(2), ["a1", "a2"])
+  expect not bench.deliver("a3").is_finished
+  last = bench.deliver("a3")
+  expect last.is_finished and last.outcome is none and bench.held_by("a3") == version(2)
+}
+
+test "a write that overtakes a repair is left alone, and doesn't hold up the read" {
+  var bench = holding([2, 1, 1])
+  _ = bench.read(:quorum)
+  for name in ["a1", "a2"] { _ = bench.deliver(name) }
+  bench.plant("a2", version(3))
+  expect bench.deliver("a2").outcome == found(version(2), ["a1", "a2"])
+  expect bench.held_by("a2") == version(3)
+}
+
+test "a deletion is repaired like a value, and the old value doesn't come back" {
+  var bench = holding([1, 1, 1])
+  bench.plant("a2", Record.deletion(2))
+  _ = bench.read(:quorum)
+  for name in ["a1", "a2", "a2"] { _ = bench.deliver(name) }
+  expect bench.deliver("a1").outcome == found(Record.deletion(2), ["a1", "a2"])
+}
+
+test "different values with one version are repaired to the same one" {
+  var bench = Bench("a1 a2")
+  (first, second) = each(("a1", "a2"), ("a2", "a1"))
+  bench.plant(first, Record(1, "abc"))
+  bench.plant(second, Record(1, ""))
+  _ = bench.read(:all)
+  while bench.in_flight.first()?.to is some(name) { _ = bench.deliver(name) }
+
+  // The SHA-256 of "" begins with e3, and that of "abc" with ba.
+  expect bench.held_by("a1") == Record(1, "") and bench.held_by("a2") == Record(1, "")
+}
+
+test "if the first replica fails or is silent, another is asked for the record" {
+  var bench = holding([1, 1, 1])
+  request = bench.read(:quorum).request
+  for name in ["a2", "a3"] { _ = bench.deliver(name) }
+  step = if each(true, false) { bench.refuse("a1") } else { bench.time_out(request) }
+  expect asks(step) == [("a2", :send_record)] and step.outcome is none
+  expect bench.deliver("a2").outcome == found(version(1), ["a2", "a3"])
+}
+
+test "if the only holder of a newer version drops out, the other two are still a quorum" {
+  var bench = holding([1, 2, 1])
+  request = bench.read(:quorum).request
+  for name in ["a1", "a2", "a3"] { expect bench.deliver(name).outcome is none }
+  expect bench.time_out(request).outcome == found(version(1), ["a1", "a3"])
+}
+
+test "a holder of a newer version that drops out doesn't vouch for an older one" {
+  var bench = holding([1, 2, 2])
+  request = bench.read(:quorum).request
+  for name in ["a1", "a2"] { _ = bench.deliver(name) }
+  expect bench.time_out(request).outcome?.is_success() == false
+}
+
+test "a replica that has lost the record that it reported isn't asked again" {
+  var bench = holding([1, 2, 1])
+  _ = bench.read(:quorum)
+  for name in ["a1", "a2", "a3"] { _ = bench.deliver(name) }
+  step = bench.receive(bench.lose("a2").reply(:record(none)))
+  expect step.outcome == found(version(1), ["a1", "a3"]) and step.is_finished
+}
+
+test "a local read stays in its zone" {
+  var bench = Bench("a1 b1 b2 c1")
+  expect asks(bench.read(:local_quorum("b"))) == [("b1", :send_record), ("b2", :send_fingerprint)]
+  _ = bench.deliver("b1")
+  step = bench.deliver("b2")
+  expect step.outcome == found(none, ["b1", "b2"]) and step.is_finished
+}
+
+test "a read of each zone waits for the repair in each zone" {
+  var bench = Bench("a1 a2 a3 b1")
+  bench.plant("a1 a2 a3", version(1))
+  _ = bench.read(:each_quorum)
+  for name in ["a1", "a2", "a3", "b1"] { expect bench.deliver(name).outcome is none }
+  expect bench.deliver("b1").outcome == found(version(1), ["a1", "a2", "a3", "b1"])
+}
+
+test "a hint is neither returned by a read nor counted by it" {
+  var bench = holding([0, 0, 0])
+  _ = bench.time_out(bench.write(version(1), :one).request)
+  bench.in_flight.clear()
+  _ = bench.read(:quorum)
+  expect bench.deliver("a1").outcome is none
+  expect bench.deliver("a2").outcome == found(none, ["a1", "a2"])
+}
