@@ -1,0 +1,280 @@
+// Three coordinators share seven replicas over a network that loses, repeats and reorders messages.
+// Every outcome is checked against what the replicas really hold, by a model of the levels that
+// shares no code with the package.
+import quorum {
+  Coordinator, Hint, Level, MemoryReplica, Message, Outcome, Record, Reply, RequestId, Step,
+}
+import random
+import ./helpers { cluster_of }
+
+const names: List<Text> = ["a1", "b1", "a2", "c1", "b2", "a3", "b3"]
+
+const levels: List<Level> = [
+  :one,
+  :at_least(3),
+  :quorum,
+  :all,
+  :local_one("b"),
+  :local_quorum("a"),
+  :each_quorum,
+  :per_zone([("a", 1), ("b", 3)]),
+]
+
+fn meets(level: Level, voters: [Text]) -> Bool {
+  a = voters.count(name => name.starts_with("a"))
+  b = voters.count(name => name.starts_with("b"))
+  match level {
+    :one => voters.size >= 1
+    :at_least(_) => voters.size >= 3
+    :quorum => voters.size >= 4
+    :all => voters.size == 7
+    :local_one(_) => b >= 1
+    :local_quorum(_) => a >= 2
+    :each_quorum => a >= 2 and b >= 2 and voters.has("c1")
+    :per_zone(_) => a >= 1 and b == 3
+  }
+}
+
+fn rank(record: Record?) -> (Int, Bool, u64, u64) {
+  print = record?.fingerprint else return (-1, false, 0, 0)
+  (print.version, print.is_deletion, print.hash_high, print.hash_low)
+}
+
+// A request as its client sees it.
+data Call {
+  owner: Int,
+  key: u8,
+  level: Level,
+  writes: Record?,
+  // What each replica held when it began, and the newest result at :quorum or :all by then.
+  held_at_start: Map<Text, Record?>,
+  agreed_at_start: Record?,
+  // The number of the latest message to each replica that hasn't been answered.
+  unanswered: Map<Text, Int> = Map(),
+  given_up: Set<Text> = Set(),
+  has_outcome: Bool = false,
+}
+
+type Packet = message(Message) | reply(Reply)
+
+data Flight { owner: Int, number: Int, packet: Packet }
+
+type World {
+  rng: random.Rng,
+  coordinators: List<Coordinator>,
+  saved_hints: List<List<Hint>> = [[], [], []],
+  replicas: Map<Text, MemoryReplica>,
+  flights: List<Flight> = [],
+  calls: Map<RequestId, Call> = Map(),
+  counter: Int = 10,
+  attempted: List<(u8, Record)> = [],
+  finished_writes: List<(u8, Record)> = [],
+  agreed: [Record?; 2] = [none, none],
+  successes: Int = 0,
+  failures: Int = 0,
+}
+
+fn World.new(seed: Int) -> World {
+  World {
+    rng: random.new(seed),
+    coordinators: List.filled_by(3, session => Coordinator(session)),
+    replicas: Map.of(names, name => (name, MemoryReplica())),
+  }
+}
+
+fn World.held(self, name: Str, key: u8) -> Record? { @replicas[name].get([key]) }
+
+fn World.fresh_number(edit self) -> Int {
+  @counter += 1
+  @counter
+}
+
+fn World.begin_call(edit self) {
+  owner = @rng.below(3)
+  key = u8(@rng.below(2))
+  level = if @rng.chance(0.5) { Level.quorum } else { levels[@rng.below(levels.size)] }
+
+  // Versions mostly rise, but often tie or come out of order.
+  version = @attempted.size + @rng.below(4)
+  writes: Record? = match @rng.below(8) {
+    0 => Record.deletion(version)
+    1..=3 => Record(version, "{@fresh_number()}")
+    else => none
+  }
+
+  var order = copy names
+  @rng.shuffle(edit order)
+  cluster = cluster_of(order.join(" "))
+  step = if writes is some(record) {
+    @attempted.push((key, record))
+    @coordinators[owner].write(cluster, [key], record, level)
+  } else {
+    @coordinators[owner].read(cluster, [key], level)
+  }
+
+  held_at_start = Map.of(names, name => (name, @held(name, key)))
+  call = Call { owner, key, level, writes, held_at_start, agreed_at_start: @agreed[key] }
+  expect @calls.put(step.request, call) is none
+  @follow(owner, step)
+}
+
+fn World.follow(edit self, owner: Int, step: Step) {
+  @saved_hints[owner].extend(step.hints)
+  if not @calls.has(step.request) {
+    expect step == Step { request: step.request, is_finished: true }
+    return
+  }
+
+  for message in step.messages {
+    number = @fresh_number()
+    @calls[step.request].unanswered[message.to] = number
+    @flights.push(Flight { owner, number, packet: :message(message) })
+  }
+
+  if step.outcome is some(outcome) {
+    @check(@calls[step.request], outcome)
+    @calls[step.request].has_outcome = true
+  }
+
+  if step.is_finished and @calls.swap_remove(step.request) is some(call) {
+    expect call.has_outcome
+    if call.writes is some(record) { @finished_writes.push((call.key, record)) }
+  }
+}
+
+fn World.check(edit self, call: Call, outcome: Outcome) {
+  expect not call.has_outcome
+  result = match outcome.verdict {
+    :failed(shortfalls) => {
+      expect not shortfalls.is_empty()
+      expect not meets(call.level, names.filter(name => not call.given_up.has(name)))
+      @failures += 1
+      return
+    }
+    :written | :superseded(_) => call.writes
+    :read(record) => {
+      expect call.writes is none
+      if record is some(found) { expect @attempted.has((call.key, found)) }
+      for name in outcome.confirmed { expect rank(record) >= rank(call.held_at_start[name]) }
+      if call.level is :quorum | :all { expect rank(record) >= rank(call.agreed_at_start) }
+      record
+    }
+  }
+
+  expect Set.of(outcome.confirmed).size == outcome.confirmed.size
+  expect meets(call.level, outcome.confirmed)
+  for name in outcome.confirmed { expect rank(@held(name, call.key)) >= rank(result) }
+  if call.level is :quorum | :all and rank(result) > rank(@agreed[call.key]) {
+    @agreed[call.key] = result
+  }
+
+  @successes += 1
+}
+
+fn World.move_packet(edit self, fault_rate: F64) {
+  if @flights.is_empty() { return }
+  flight = @flights.swap_remove(@rng.below(@flights.size))
+  if @rng.chance(fault_rate) { return }
+  if @rng.chance(fault_rate) { @flights.push(flight) }
+  match flight.packet {
+    :message(message) => {
+      before = @held(message.to, message.key[0])
+      var reply = message.reply(:failed)
+      if not @rng.chance(fault_rate) { reply = @replicas[message.to].handle(message) }
+      expect rank(@held(message.to, message.key[0])) >= rank(before)
+      @flights.push(Flight { ..flight, packet: :reply(reply) })
+    }
+    :reply(reply) => {
+      if edit @calls.get(reply.request) is some(call) {
+        if reply.answer is :failed { call.given_up.add(reply.from) }
+        if call.unanswered.get(reply.from) == flight.number {
+          call.unanswered.swap_remove(reply.from)
+        }
+      }
+
+      step = @coordinators[flight.owner].receive(reply)
+      @follow(flight.owner, step)
+    }
+  }
+}
+
+fn World.time_out_one(edit self) {
+  request = @rng.choice(@calls.keys()) else return
+  edit call = @calls[request]
+  call.given_up.extend(call.unanswered.keys())
+  owner = call.owner
+  step = @coordinators[owner].time_out(request)
+  @follow(owner, step)
+}
+
+fn World.send_hints(edit self, owner: Int, name: Str) {
+  for message in @coordinators[owner].deliver_hints(name, 2) {
+    @flights.push(Flight { owner, number: 0, packet: :message(message) })
+  }
+}
+
+// The coordinator forgets its requests, though their replies still arrive, and reloads its hints.
+fn World.restart(edit self, owner: Int) {
+  @coordinators[owner] = Coordinator(@fresh_number())
+  for hint in @saved_hints[owner] { @coordinators[owner].hints.add(hint) }
+  @calls.retain((_, call) => call.owner != owner)
+}
+
+fn World.run(edit self, events: Int, fault_rate: F64) {
+  for _ in 0..events {
+    owner = @rng.below(3)
+    name = names[@rng.below(names.size)]
+    match @rng.below(100) {
+      0..=3 => @begin_call()
+      4..=5 => @send_hints(owner, name)
+      6..=15 if @rng.chance(fault_rate) => @time_out_one()
+      16 if @rng.chance(fault_rate) => @restart(owner)
+      else => @move_packet(fault_rate)
+    }
+  }
+}
+
+// Once the faults stop, every request ends, and every finished write reaches every replica.
+fn World.heal(edit self) {
+  while not @flights.is_empty() or not @calls.is_empty() {
+    if @flights.is_empty() { @time_out_one() } else { @move_packet(0.0) }
+  }
+
+  for owner in 0..3 {
+    for name in names { @send_hints(owner, name) }
+  }
+
+  while not @flights.is_empty() { @move_packet(0.0) }
+  for coordinator in @coordinators {
+    expect coordinator.unfinished().is_empty() and coordinator.hints.all().is_empty()
+  }
+
+  for (key, record) in @finished_writes {
+    for name in names { expect rank(@held(name, key)) >= rank(record) }
+  }
+}
+
+type Percent = Int where 0 <= it <= 40
+
+test "every rule holds while coordinators overlap on a faulty network" (
+  seed: Int,
+  faults: Percent,
+) {
+  var world = World(seed)
+  world.run(600, F64(faults) / 100.0)
+  world.heal()
+}
+
+test "a long run has plenty of both successes and failures" {
+  var world = World(1)
+  world.run(30_000, 0.15)
+  world.heal()
+  expect world.successes > 300 and world.failures > 100
+}
+
+test "without faults, no request fails" {
+  var world = World(2)
+  world.run(10_000, 0.0)
+  world.heal()
+  expect world.successes > 300 and world.failures == 0
+}
