@@ -1,8 +1,9 @@
 // Writes that replicas missed, kept until they can be delivered.
+import bytes { Bytes }
 import ./messages { Ask, Message, Reply, RequestId }
 import ./records { Fingerprint, Record, is_older }
 
-pub data Hint { to: Text, key: List<u8>, record: Record }
+pub data Hint is Bytes { to: Text, key: List<u8>, record: Record }
 
 // The next delivery starts at `cursor`, so a hint that's always refused can't hold up the others.
 type Backlog { records: Map<List<u8>, Record> = Map(), cursor: Size = 0 }

@@ -15,6 +15,21 @@ pub type Record { pub readonly fingerprint: Fingerprint, contents: Frozen<List<u
 
 pub Record is Equal
 
+pub data SentRecord { version: Int, value: List<u8>? }
+
+// The fingerprint isn't sent but worked out again, so a decoded record always matches its own.
+pub Record is StandIn {
+  fn stand_in(self) -> SentRecord { SentRecord { version: @version(), value: @contents?.value } }
+
+  fn from_stand_in(take sent: SentRecord) -> Record? {
+    if sent.value is some(value) {
+      Record(sent.version, value)
+    } else {
+      Record.deletion(sent.version)
+    }
+  }
+}
+
 pub fn Record.new(version: Int, value: [u8]) -> Record {
   hash = sha256.sha256(value)
   hash_high = hash.be64(0) else panic("a SHA-256 hash has 32 bytes")
