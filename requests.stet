@@ -2,7 +2,7 @@
 import ./ballots { Ballot, Shortfall }
 import ./hints { Hint }
 import ./messages { Ask, Message, Reply, RequestId }
-import ./records { Fingerprint, Record }
+import ./records { Fingerprint, Record, is_older }
 
 pub type Verdict =
   | written
@@ -78,6 +78,14 @@ pub fn Request.conclude(
   take success: Verdict?,
 ) -> Outcome? {
   require confirmed.size == @size() and possible.size == @size()
+  claim @continues(old self, [])
+  claim @has_outcome == (old @has_outcome or result is not none)
+  claim if old @has_outcome { result is none }
+  claim if success is not none and confirmed == possible { @has_outcome }
+  claim if result is some(outcome) { outcome.confirmed == @ballot.voters(confirmed) }
+  claim if result is some(outcome) and outcome.is_success() {
+    outcome.verdict == old success and @is_met_by(outcome.confirmed)
+  }
 
   if @has_outcome { return none }
   verdict = if success is some(earned) and @ballot.is_met(confirmed) {
@@ -90,4 +98,50 @@ pub fn Request.conclude(
 
   @has_outcome = true
   Outcome { verdict, confirmed: @ballot.voters(confirmed) }
+}
+
+// Whether this is the same request as `earlier`, after it was given these replies.
+pub spec fn Request.continues(self, earlier: Request, replies: [Reply]) -> Bool {
+  @id == earlier.id
+    and @key == earlier.key
+    and identical(@ballot, earlier.ballot)
+    and @heard == earlier.heard + replies
+}
+
+// Whether these are names of different replicas in the cluster, and enough of them for the level.
+pub spec fn Request.is_met_by(self, names: [Text]) -> Bool {
+  @ballot.level.is_met_by(names, @ballot.cluster)
+    and (every name in names {
+      any replica in @ballot.replicas() { replica.name == name }
+    })
+    and every j in 0..names.size {
+      every i in 0..j { names[i] != names[j] }
+    }
+}
+
+// Whether the reply is this replica's own word, to this request, on what it holds.
+pub spec fn Request.is_answered_by(self, reply: Reply, name: Text) -> Bool {
+  reply.request == @id and reply.key == @key and reply.from == name and reply.answer is not :failed
+}
+
+// Whether one of the replies showed this replica to hold the record, or a newer one.
+pub spec fn Request.saw_at_least(self, heard: [Reply], name: Text, record: Fingerprint?) -> Bool {
+  any reply in heard {
+    @is_answered_by(reply, name) and not is_older(reply.answer.held(), record)
+  }
+}
+
+// Whether one of the replies showed this replica to hold nothing newer than the record.
+pub spec fn Request.saw_at_most(self, heard: [Reply], name: Text, record: Fingerprint?) -> Bool {
+  any reply in heard {
+    @is_answered_by(reply, name) and not is_older(record, reply.answer.held())
+  }
+}
+
+// Whether a step gives the request's first outcome, if it has any, and has one by the time it ends.
+internal spec fn Step.concludes_once(self, before: Request, after: Request) -> Bool {
+  @request == before.id
+    and after.has_outcome == (before.has_outcome or @outcome is not none)
+    and not (before.has_outcome and @outcome is not none)
+    and (after.has_outcome or not @is_finished)
 }

@@ -2,7 +2,7 @@
 import ./hints { Hint }
 import ./messages { Reply }
 import ./records { Fingerprint, Record, is_older }
-import ./requests { Request, Step, Verdict }
+import ./requests { Outcome, Request, Step, Verdict }
 
 type Status = waiting | confirmed | missed
 
@@ -13,6 +13,15 @@ pub type Write {
   // The newest record that a replica has reported in place of this one.
   newer: Fingerprint? = none,
 } where statuses.size == request.size()
+  claim every at, status in @statuses {
+    if status is :confirmed {
+      @request.saw_at_least(
+        @request.heard,
+        @request.ballot.replicas()[at].name,
+        @record.fingerprint,
+      )
+    }
+  }
 
 pub fn Write.start(take request: Request, take record: Record) -> (Write, Step) {
   messages = List.filled_by(request.size(), at => request.message(at, :store(record)))
@@ -22,6 +31,8 @@ pub fn Write.start(take request: Request, take record: Record) -> (Write, Step) 
 }
 
 pub fn Write.receive(edit self, reply: Reply) -> Step {
+  claim @follows(old self, [reply], result)
+
   var hints = List<Hint>()
   if @request.hear(reply) is some(at) {
     held = reply.answer.held()
@@ -37,6 +48,8 @@ pub fn Write.receive(edit self, reply: Reply) -> Step {
 }
 
 pub fn Write.time_out(edit self) -> Step {
+  claim @follows(old self, [], result) and result.is_finished
+
   var hints = List<Hint>()
   for at in 0..@statuses.size {
     if @statuses[at] is :waiting { hints.push(@give_up_on(at)) }
@@ -53,6 +66,8 @@ fn Write.give_up_on(edit self, at: Int) -> Hint {
 }
 
 fn Write.next_step(edit self, take hints: List<Hint>) -> Step {
+  claim @follows(old self, [], result)
+
   confirmed = @statuses.map(status => status is :confirmed)
   possible = @statuses.map(status => status is not :missed)
   success: Verdict = if @newer is some(newer) { :superseded(newer) } else { :written }
@@ -62,4 +77,27 @@ fn Write.next_step(edit self, take hints: List<Hint>) -> Step {
     hints,
     is_finished: not @statuses.has(:waiting),
   }
+}
+
+// Whether this write came from `earlier` by a sound step, in which it was given these replies.
+pub spec fn Write.follows(self, earlier: Write, replies: [Reply], step: Step) -> Bool {
+  @request.continues(earlier.request, replies)
+    and @record == earlier.record
+    and step.concludes_once(earlier.request, @request)
+    and if step.outcome is some(outcome) and outcome.is_success() {
+      is_sound_write(outcome, @request, @request.heard, @record)
+    }
+}
+
+// Enough different replicas confirmed, and each said itself that it holds the record or a newer
+// one.
+pub spec fn is_sound_write(
+  outcome: Outcome,
+  request: Request,
+  heard: [Reply],
+  record: Record,
+) -> Bool {
+  outcome.verdict is :written | :superseded(_)
+    and request.is_met_by(outcome.confirmed)
+    and every name in outcome.confirmed { request.saw_at_least(heard, name, record.fingerprint) }
 }
