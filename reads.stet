@@ -3,7 +3,7 @@
 // record, and goes on repairing those that answer later.
 import ./messages { Answer, Message, Reply }
 import ./records { Fingerprint, Record, is_older }
-import ./requests { Request, Step, Verdict }
+import ./requests { Outcome, Request, Step, Verdict }
 
 // A read waits for at most one answer from a replica at a time.
 type Status =
@@ -25,6 +25,13 @@ pub type Read {
   // The newest full record that it has been sent.
   best: Record? = none,
 } where peers.size == request.size()
+  claim every at, peer in @peers {
+    if peer.report is some(report) {
+      report.was_made_by(@request.ballot.replicas()[at].name, @request)
+    }
+  }
+  claim every peer in @peers { peer.status is not :idle or peer.report is not none }
+  claim @best is none or was_sent(@best, @request, @request.heard)
 
 pub fn Read.start(take request: Request) -> (Read, Step) {
   var peers = List<Peer>(), messages = List<Message>()
@@ -45,6 +52,8 @@ pub fn Read.start(take request: Request) -> (Read, Step) {
 }
 
 pub fn Read.receive(edit self, reply: Reply) -> Step {
+  claim @follows(old self, [reply], result)
+
   if @request.hear(reply) is some(at) {
     @peers[at] = @peers[at].after(reply.answer)
     if reply.answer is :record(record) and is_older(@best?.fingerprint, record?.fingerprint) {
@@ -56,11 +65,15 @@ pub fn Read.receive(edit self, reply: Reply) -> Step {
 }
 
 pub fn Read.time_out(edit self) -> Step {
+  claim @follows(old self, [], result)
+
   @peers = @peers.map(peer => peer.after(:failed))
   @next_step()
 }
 
 fn Read.next_step(edit self) -> Step {
+  claim @follows(old self, [], result)
+
   best = @best?.fingerprint
   has_newest = not @peers.any(peer => peer.is_ahead_of(best))
   messages = if has_newest { @repair() } else { @fetch() }
@@ -78,10 +91,20 @@ fn Read.next_step(edit self) -> Step {
 
 // Asks the replica with the newest fingerprint for its record, unless a record is on its way.
 fn Read.fetch(edit self) -> List<Message> {
+  claim @has_same_knowledge(old self)
+  claim if (old @peers).any(peer => peer.is_ahead_of(@best?.fingerprint)) {
+    @peers.any(peer => peer.is_awaited())
+  }
+
   if @peers.any(peer => peer.status is :awaiting_record) { return [] }
 
   var source: Int? = none, newest = @best?.fingerprint
   for at, peer in @peers {
+    invariant if source is none {
+      newest == @best?.fingerprint
+        and every earlier in @peers[..at] { not earlier.is_ahead_of(newest) }
+    }
+
     if peer.is_ahead_of(newest) {
       source = at
       newest = peer.report?.first
@@ -95,9 +118,17 @@ fn Read.fetch(edit self) -> List<Message> {
 
 // Sends the best record to each idle replica that has reported only older ones.
 fn Read.repair(edit self) -> List<Message> {
+  claim @has_same_knowledge(old self)
+  claim if @best is some(best) {
+    every peer in @peers { not peer.needs_repair(best.fingerprint) }
+  }
+
   record = @best else return []
   var messages = List<Message>()
   for at in 0..@peers.size {
+    invariant @has_same_knowledge(old self)
+    invariant every peer in @peers[..at] { not peer.needs_repair(record.fingerprint) }
+
     if @peers[at].needs_repair(record.fingerprint) {
       @peers[at].status = :awaiting_repair(record.fingerprint)
       messages.push(@request.message(at, :store(record)))
@@ -147,4 +178,47 @@ fn Peer.needs_repair(self, best: Fingerprint) -> Bool {
 // missing this record.
 fn Peer.confirms(self, best: Fingerprint?) -> Bool {
   @report is some(report) and not is_older(best, report.first) and not is_older(report.newest, best)
+}
+
+// Whether this read came from `earlier` by a sound step, in which it was given these replies.
+pub spec fn Read.follows(self, earlier: Read, replies: [Reply], step: Step) -> Bool {
+  @request.continues(earlier.request, replies)
+    and step.concludes_once(earlier.request, @request)
+    and if step.outcome is some(outcome) and outcome.is_success() {
+      is_sound_read(outcome, @request, @request.heard)
+    }
+}
+
+// The result is a record that a replica sent, or none. Enough different replicas confirmed it. Each
+// said itself that it held nothing newer, and also that it held that record or a newer one.
+pub spec fn is_sound_read(outcome: Outcome, request: Request, heard: [Reply]) -> Bool {
+  outcome.verdict is :read(record)
+    and (record is none or was_sent(record, request, heard))
+    and request.is_met_by(outcome.confirmed)
+    and every name in outcome.confirmed {
+      request.saw_at_most(heard, name, record?.fingerprint)
+        and request.saw_at_least(heard, name, record?.fingerprint)
+    }
+}
+
+spec fn was_sent(record: Record?, request: Request, heard: [Reply]) -> Bool {
+  any reply in heard {
+    request.is_answered_by(reply, reply.from) and reply.answer is :record(sent) and sent == record
+  }
+}
+
+spec fn Report.was_made_by(self, name: Text, request: Request) -> Bool {
+  request.saw_at_most(request.heard, name, @first)
+    and request.saw_at_least(request.heard, name, @newest)
+}
+
+// Whether the read has only sent messages since `earlier`, and has learned nothing.
+spec fn Read.has_same_knowledge(self, earlier: Read) -> Bool {
+  identical(@request, earlier.request)
+    and @best == earlier.best
+    and @peers.size == earlier.peers.size
+    and every at, peer in @peers {
+      peer.report == earlier.peers[at].report
+        and (peer.status is :absent) == (earlier.peers[at].status is :absent)
+    }
 }
