@@ -7,6 +7,7 @@ import ./clusters
 import ./hints
 import ./levels
 import ./messages
+import ./operations { Operation }
 import ./reads { Read }
 import ./records
 import ./replicas
@@ -43,8 +44,6 @@ pub type Step = requests.Step
 pub type Outcome = requests.Outcome
 pub type Verdict = requests.Verdict
 
-type Operation = reading(Read) | writing(Write)
-
 // Runs any number of requests at once. It does no input or output, and has no clock.
 pub type Coordinator {
   session: Int,
@@ -52,6 +51,9 @@ pub type Coordinator {
   pending: Map<RequestId, Operation> = Map(),
   pub hints: Hints = Hints(),
 }
+  claim every id, operation in @pending {
+    operation.request().id == id and id.number < @next_number
+  }
 
 // The session has to differ from that of any coordinator whose replies might reach this one, such
 // as its own last run. A random number will do.
@@ -65,6 +67,13 @@ pub fn Coordinator.write(
   take record: Record,
   level: Level,
 ) -> Step fails LevelError {
+  claim if succeeds {
+    @has_begun(old self, result)
+      and @pending[result.request] is :writing(begun)
+      and begun.request.is_new(cluster, key, level)
+      and begun.record == old record
+  }
+
   (write, step) = Write.start(@new_request(cluster, key, level), record)
   @pending[step.request] = :writing(write)
   step
@@ -73,6 +82,12 @@ pub fn Coordinator.write(
 // Begins to read a key from the replicas in the level's zones.
 pub fn Coordinator.read(edit self, cluster: Cluster, key: [u8], level: Level) -> Step
     fails LevelError {
+  claim if succeeds {
+    @has_begun(old self, result)
+      and @pending[result.request] is :reading(begun)
+      and begun.request.is_new(cluster, key, level)
+  }
+
   (reading, step) = Read.start(@new_request(cluster, key, level))
   @pending[step.request] = :reading(reading)
   step
@@ -81,13 +96,11 @@ pub fn Coordinator.read(edit self, cluster: Cluster, key: [u8], level: Level) ->
 // Takes any reply, even a late, repeated or unknown one. If a message can't be sent, pass
 // `message.reply(:failed)`, so that its request needn't wait for the timer.
 pub fn Coordinator.receive(edit self, reply: Reply) -> Step {
+  claim result.request == reply.request and @has_advanced(old self, [reply], result)
+
   @hints.settle(reply)
   edit operation = @pending.get(reply.request) else return idle(reply.request)
-  step = match edit operation {
-    :reading(reading) => reading.receive(reply)
-    :writing(write) => write.receive(reply)
-  }
-
+  step = operation.receive(reply)
   @note(step)
   step
 }
@@ -95,12 +108,10 @@ pub fn Coordinator.receive(edit self, reply: Reply) -> Step {
 // Gives up on the replicas that a request is waiting for. A read may turn to another
 // replica for the record, so this can return messages too.
 pub fn Coordinator.time_out(edit self, request: RequestId) -> Step {
-  edit operation = @pending.get(request) else return idle(request)
-  step = match edit operation {
-    :reading(reading) => reading.time_out()
-    :writing(write) => write.time_out()
-  }
+  claim result.request == request and @has_advanced(old self, [], result)
 
+  edit operation = @pending.get(request) else return idle(request)
+  step = operation.time_out()
   @note(step)
   step
 }
@@ -136,3 +147,40 @@ fn Coordinator.new_id(edit self) -> RequestId {
 }
 
 fn idle(request: RequestId) -> Step { Step { request, is_finished: true } }
+
+// The claims above are written in terms of these definitions, which are never compiled.
+
+// Whether the step began a request, under an id that had never been used.
+spec fn Coordinator.has_begun(self, earlier: Coordinator, step: Step) -> Bool {
+  step.request.number == earlier.next_number
+    and @next_number > earlier.next_number
+    and @pending.has(step.request)
+    and step.outcome is none
+    and not step.is_finished
+    and @leaves_others(earlier, step.request)
+}
+
+// Whether the step is a sound one for its request, which was given these replies. A success is
+// borne out by the replicas' answers, and a request gets one outcome before it's forgotten.
+spec fn Coordinator.has_advanced(self, earlier: Coordinator, replies: [Reply], step: Step) -> Bool {
+  if not @leaves_others(earlier, step.request) or @next_number != earlier.next_number {
+    return false
+  }
+
+  if @pending.has(step.request) == step.is_finished { return false }
+  before = earlier.pending.get(step.request) else return step.outcome is none and step.is_finished
+  if step.outcome is some(outcome) {
+    if before.request().has_outcome { return false }
+    if outcome.is_success() and not before.bears_out(outcome, replies) { return false }
+  }
+
+  after =
+    @pending.get(step.request) else return before.request().has_outcome or step.outcome is not none
+  after.follows(before, replies, step)
+}
+
+spec fn Coordinator.leaves_others(self, earlier: Coordinator, request: RequestId) -> Bool {
+  every other: RequestId {
+    other == request or identical(@pending.get(other), earlier.pending.get(other))
+  }
+}

@@ -1,6 +1,8 @@
 // What reads and writes have in common: whom they ask, which replies are theirs, and how they end.
 import ./ballots { Ballot, Shortfall }
+import ./clusters { Cluster }
 import ./hints { Hint }
+import ./levels { Level }
 import ./messages { Ask, Message, Reply, RequestId }
 import ./records { Fingerprint, Record, is_older }
 
@@ -98,6 +100,14 @@ pub fn Request.conclude(
 
   @has_outcome = true
   Outcome { verdict, confirmed: @ballot.voters(confirmed) }
+}
+
+pub spec fn Request.is_new(self, cluster: Cluster, key: [u8], level: Level) -> Bool {
+  @ballot.cluster == cluster
+    and @ballot.level == level
+    and @key == key
+    and @heard.size == 0
+    and not @has_outcome
 }
 
 // Whether this is the same request as `earlier`, after it was given these replies.

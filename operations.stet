@@ -1,0 +1,48 @@
+// A read or a write that's under way.
+import ./messages { Reply }
+import ./reads { Read, is_sound_read }
+import ./requests { Outcome, Request, Step }
+import ./writes { Write, is_sound_write }
+
+pub type Operation = reading(Read) | writing(Write)
+
+pub fn Operation.receive(edit self, reply: Reply) -> Step {
+  claim @follows(old self, [reply], result)
+
+  match edit self {
+    :reading(reading) => reading.receive(reply)
+    :writing(write) => write.receive(reply)
+  }
+}
+
+pub fn Operation.time_out(edit self) -> Step {
+  claim @follows(old self, [], result)
+
+  match edit self {
+    :reading(reading) => reading.time_out()
+    :writing(write) => write.time_out()
+  }
+}
+
+pub spec fn Operation.request(self) -> Request {
+  match self {
+    :reading(reading) => reading.request
+    :writing(write) => write.request
+  }
+}
+
+pub spec fn Operation.follows(self, earlier: Operation, replies: [Reply], step: Step) -> Bool {
+  match self {
+    :reading(now) => earlier is :reading(before) and now.follows(before, replies, step)
+    :writing(now) => earlier is :writing(before) and now.follows(before, replies, step)
+  }
+}
+
+// Whether a success is borne out by the replies that the operation has had, and these further ones.
+pub spec fn Operation.bears_out(self, outcome: Outcome, replies: [Reply]) -> Bool {
+  heard = @request().heard + replies
+  match self {
+    :reading(reading) => is_sound_read(outcome, reading.request, heard)
+    :writing(write) => is_sound_write(outcome, write.request, heard, write.record)
+  }
+}
