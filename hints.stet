@@ -34,16 +34,28 @@ pub fn Hints.all(self) -> List<Hint> {
 // Keeps a hint, unless there's a newer one for its replica and key. The coordinator adds its own,
 // so this is for restoring saved ones.
 pub fn Hints.add(edit self, hint: Hint) {
+  claim @covers(hint.to, hint.key, hint.record) and @keeps(old self, [])
+
   if is_older(@get(hint.to, hint.key)?.fingerprint, hint.record.fingerprint) {
     @backlogs.get_or_insert(hint.to, Backlog {}).records[hint.key] = hint.record
   }
 }
 
 // Forgets a replica's hints, as when it has left for good.
-pub fn Hints.drop(edit self, replica: Str) { @backlogs.swap_remove(replica) }
+pub fn Hints.drop(edit self, replica: Str) {
+  claim every other: Text {
+    every key: List<u8> {
+      @get(other, key) == if other == replica { none } else { (old self).get(other, key) }
+    }
+  }
+
+  @backlogs.swap_remove(replica)
+}
 
 // Forgets the hint that this reply shows to be no longer needed, if there is one.
 internal fn Hints.settle(edit self, reply: Reply) {
+  claim @keeps(old self, [reply])
+
   edit backlog = @backlogs.get(reply.from) else return
   hinted = backlog.records.get(reply.key) else return
   if is_older(reply.answer.held(), hinted.fingerprint) { return }
@@ -54,6 +66,8 @@ internal fn Hints.settle(edit self, reply: Reply) {
 
 // Returns messages for the next few of a replica's hints. Those stay until they're settled.
 internal fn Hints.next_batch(edit self, request: RequestId, to: Str, limit: Size) -> List<Message> {
+  claim @keeps(old self, [])
+
   edit backlog = @backlogs.get(to) else return []
   var messages = List<Message>()
   for _ in 0..min(limit, backlog.records.size) {
@@ -64,4 +78,25 @@ internal fn Hints.next_batch(edit self, request: RequestId, to: Str, limit: Size
   }
 
   messages
+}
+
+// Whether there's a hint that would bring the replica up to this record, or past it.
+pub spec fn Hints.covers(self, replica: Text, key: [u8], record: Record) -> Bool {
+  not is_older(@get(replica, key)?.fingerprint, record.fingerprint)
+}
+
+// Whether each earlier hint is still covered, unless one of these replies shows that it has
+// arrived.
+pub spec fn Hints.keeps(self, earlier: Hints, replies: [Reply]) -> Bool {
+  every replica: Text {
+    every key: List<u8> {
+      if earlier.get(replica, key) is some(record) {
+        @covers(replica, key, record) or any reply in replies {
+          reply.from == replica
+            and reply.key == key
+            and not is_older(reply.answer.held(), record.fingerprint)
+        }
+      }
+    }
+  }
 }

@@ -34,7 +34,11 @@ pub spec fn Operation.request(self) -> Request {
 pub spec fn Operation.follows(self, earlier: Operation, replies: [Reply], step: Step) -> Bool {
   match self {
     :reading(now) => earlier is :reading(before) and now.follows(before, replies, step)
-    :writing(now) => earlier is :writing(before) and now.follows(before, replies, step)
+    :writing(now) => {
+      earlier is :writing(before)
+        and now.follows(before, replies, step)
+        and now.accounts_for(before, step)
+    }
   }
 }
 

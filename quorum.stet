@@ -74,6 +74,12 @@ pub fn Coordinator.write(
       and begun.record == old record
   }
 
+  claim if succeeds and @pending[result.request] is :writing(begun) {
+    every at in 0..cluster.replicas().size { begun.awaits(at) }
+  }
+
+  claim identical(@hints, old @hints)
+
   (write, step) = Write.start(@new_request(cluster, key, level), record)
   @pending[step.request] = :writing(write)
   step
@@ -88,6 +94,8 @@ pub fn Coordinator.read(edit self, cluster: Cluster, key: [u8], level: Level) ->
       and begun.request.is_new(cluster, key, level)
   }
 
+  claim identical(@hints, old @hints)
+
   (reading, step) = Read.start(@new_request(cluster, key, level))
   @pending[step.request] = :reading(reading)
   step
@@ -97,6 +105,7 @@ pub fn Coordinator.read(edit self, cluster: Cluster, key: [u8], level: Level) ->
 // `message.reply(:failed)`, so that its request needn't wait for the timer.
 pub fn Coordinator.receive(edit self, reply: Reply) -> Step {
   claim result.request == reply.request and @has_advanced(old self, [reply], result)
+  claim @loses_no_write(old self, [reply], result)
 
   @hints.settle(reply)
   edit operation = @pending.get(reply.request) else return idle(reply.request)
@@ -109,6 +118,7 @@ pub fn Coordinator.receive(edit self, reply: Reply) -> Step {
 // replica for the record, so this can return messages too.
 pub fn Coordinator.time_out(edit self, request: RequestId) -> Step {
   claim result.request == request and @has_advanced(old self, [], result)
+  claim @loses_no_write(old self, [], result)
 
   edit operation = @pending.get(request) else return idle(request)
   step = operation.time_out()
@@ -119,6 +129,8 @@ pub fn Coordinator.time_out(edit self, request: RequestId) -> Step {
 // Returns messages for up to `limit` of the writes that a replica missed. Pass their replies to
 // `receive`. They need no timer, since a hint stays until it's confirmed: just call this again.
 pub fn Coordinator.deliver_hints(edit self, replica: Str, limit: Size) -> List<Message> {
+  claim @hints.keeps(old @hints, []) and identical(@pending, old @pending)
+
   request = @new_id()
   @hints.next_batch(request, replica, limit)
 }
@@ -127,7 +139,21 @@ pub fn Coordinator.deliver_hints(edit self, replica: Str, limit: Size) -> List<M
 pub fn Coordinator.unfinished(self) -> List<RequestId> { @pending.keys() }
 
 fn Coordinator.note(edit self, step: Step) {
-  for hint in step.hints { @hints.add(hint) }
+  claim @hints.keeps(old @hints, [])
+  claim every hint in step.hints { @hints.covers(hint.to, hint.key, hint.record) }
+  claim @leaves_others(old self, step.request) and @next_number == old @next_number
+  claim identical(
+    @pending.get(step.request),
+    if step.is_finished { none } else { (old @pending).get(step.request) },
+  )
+
+  for at, hint in step.hints {
+    invariant @hints.keeps(old @hints, [])
+    invariant every added in step.hints[..at] { @hints.covers(added.to, added.key, added.record) }
+
+    @hints.add(hint)
+  }
+
   if step.is_finished { @pending.swap_remove(step.request) }
 }
 
@@ -177,6 +203,31 @@ spec fn Coordinator.has_advanced(self, earlier: Coordinator, replies: [Reply], s
   after =
     @pending.get(step.request) else return before.request().has_outcome or step.outcome is not none
   after.follows(before, replies, step)
+}
+
+// Whether every hint is kept until its replica has the record, and each replica that the step's
+// write was waiting for is either still awaited, or has said that it holds the record, or has a
+// hint.
+spec fn Coordinator.loses_no_write(
+  self,
+  earlier: Coordinator,
+  replies: [Reply],
+  step: Step,
+) -> Bool {
+  @hints.keeps(earlier.hints, replies)
+    and if earlier.pending.get(step.request) is some(:writing(before)) {
+      every at, replica in before.request.ballot.replicas() {
+        if before.awaits(at) {
+          (@pending.get(step.request) is some(:writing(after)) and after.awaits(at))
+            or before.request.saw_at_least(
+              before.request.heard + replies,
+              replica.name,
+              before.record.fingerprint,
+            )
+            or @hints.covers(replica.name, before.request.key, before.record)
+        }
+      }
+    }
 }
 
 spec fn Coordinator.leaves_others(self, earlier: Coordinator, request: RequestId) -> Bool {

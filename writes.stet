@@ -24,6 +24,8 @@ pub type Write {
   }
 
 pub fn Write.start(take request: Request, take record: Record) -> (Write, Step) {
+  claim every at in 0..result.0.statuses.size { result.0.awaits(at) }
+
   messages = List.filled_by(request.size(), at => request.message(at, :store(record)))
   step = Step { request: request.id, messages }
   statuses = List.filled(request.size(), Status.waiting)
@@ -31,7 +33,7 @@ pub fn Write.start(take request: Request, take record: Record) -> (Write, Step) 
 }
 
 pub fn Write.receive(edit self, reply: Reply) -> Step {
-  claim @follows(old self, [reply], result)
+  claim @follows(old self, [reply], result) and @accounts_for(old self, result)
 
   var hints = List<Hint>()
   if @request.hear(reply) is some(at) {
@@ -48,10 +50,17 @@ pub fn Write.receive(edit self, reply: Reply) -> Step {
 }
 
 pub fn Write.time_out(edit self) -> Step {
-  claim @follows(old self, [], result) and result.is_finished
+  claim @follows(old self, [], result) and @accounts_for(old self, result)
+  claim result.is_finished
 
   var hints = List<Hint>()
   for at in 0..@statuses.size {
+    invariant identical(@request, old @request) and @record == old @record
+    invariant every later in at..@statuses.size { @statuses[later] == (old @statuses)[later] }
+    invariant every done in 0..at {
+      not @awaits(done) and if (old self).awaits(done) { @has_hint_in(hints, done) }
+    }
+
     if @statuses[at] is :waiting { hints.push(@give_up_on(at)) }
   }
 
@@ -67,6 +76,8 @@ fn Write.give_up_on(edit self, at: Int) -> Hint {
 
 fn Write.next_step(edit self, take hints: List<Hint>) -> Step {
   claim @follows(old self, [], result)
+  claim @statuses == old @statuses and result.hints == old hints
+  claim result.is_finished == not @statuses.has(:waiting)
 
   confirmed = @statuses.map(status => status is :confirmed)
   possible = @statuses.map(status => status is not :missed)
@@ -87,6 +98,30 @@ pub spec fn Write.follows(self, earlier: Write, replies: [Reply], step: Step) ->
     and if step.outcome is some(outcome) and outcome.is_success() {
       is_sound_write(outcome, @request, @request.heard, @record)
     }
+}
+
+pub spec fn Write.awaits(self, at: Int) -> Bool {
+  0 <= at < @statuses.size and @statuses[at] is :waiting
+}
+
+// Whether each replica that was awaited either still is, or has confirmed, or has been given a
+// hint.
+pub spec fn Write.accounts_for(self, earlier: Write, step: Step) -> Bool {
+  every at, replica in @request.ballot.replicas() {
+    if earlier.awaits(at) {
+      (@awaits(at) and not step.is_finished)
+        or @request.saw_at_least(@request.heard, replica.name, @record.fingerprint)
+        or @has_hint_in(step.hints, at)
+    }
+  }
+}
+
+spec fn Write.has_hint_in(self, hints: [Hint], at: Int) -> Bool {
+  0 <= at < @request.ballot.replicas().size and any hint in hints {
+    hint.to == @request.ballot.replicas()[at].name
+      and hint.key == @request.key
+      and hint.record == @record
+  }
 }
 
 // Enough different replicas confirmed, and each said itself that it holds the record or a newer
