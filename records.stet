@@ -1,8 +1,9 @@
 // Versioned values, and the one order that every replica and coordinator sorts them by.
+import bytes { Bytes }
 import sha256
 
 // A short summary of a record, which is enough to tell which of two records is newer.
-pub data Fingerprint {
+pub data Fingerprint is Bytes {
   version: Int,
   is_deletion: Bool,
   // The first 128 bits of the value's SHA-256, or zeros for a deletion.
@@ -14,6 +15,7 @@ pub data Fingerprint {
 pub type Record { pub readonly fingerprint: Fingerprint, contents: Frozen<List<u8>>? }
 
 pub Record is Equal
+pub Record is Bytes
 
 pub data SentRecord { version: Int, value: List<u8>? }
 
@@ -52,6 +54,10 @@ pub fn Record.version(self) -> Int { @fingerprint.version }
 
 // Returns none for a deletion.
 pub fn Record.value(self) -> [u8]? { (try @contents).value[..] }
+
+// Whether this record should replace the one that a replica holds, for a store that keeps its
+// fingerprints apart from its values.
+pub fn Record.replaces(self, held: Fingerprint?) -> Bool { is_older(held, @fingerprint) }
 
 // Whether a gives way to b, where none stands for a key that was never written. The greater version
 // wins. A tie goes to a deletion, and then to the greater hash.

@@ -22,7 +22,7 @@ pub fn Response.to(ask: Ask, held: Record?) -> Response {
 
   match ask {
     :send_record => Response { save: none, answer: :record(held) }
-    :store(record) if is_older(held?.fingerprint, record.fingerprint) => {
+    :store(record) if record.replaces(held?.fingerprint) => {
       Response { save: record, answer: :fingerprint(record.fingerprint) }
     }
     :store(_) | :send_fingerprint => Response {

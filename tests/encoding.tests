@@ -1,5 +1,5 @@
 import bytes
-import quorum { Answer, Ask, Hint, Message, Record, Reply, RequestId }
+import quorum { Answer, Ask, Fingerprint, Hint, Message, Record, Reply, RequestId }
 
 fn record_of(version: Int, value: List<u8>?) -> Record {
   if value is some(contents) { Record(version, contents) } else { Record.deletion(version) }
@@ -33,6 +33,15 @@ test "messages, replies and hints read back as they were" (
 
   hint = Hint { to: name, key, record }
   expect bytes.try_decode<Hint>(bytes.encode(hint)) == hint
+}
+
+test "a replica can save a record, or its fingerprint alone" (version: Int, value: List<u8>?) {
+  record = record_of(version, value)
+  expect bytes.try_decode<Record>(bytes.encode(record)) == record
+
+  saved = bytes.try_decode<Fingerprint>(bytes.encode(record.fingerprint))
+  expect saved == record.fingerprint
+  expect record.replaces(none) and not record.replaces(saved)
 }
 
 test "an empty value doesn't turn into a deletion" {
