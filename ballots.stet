@@ -3,8 +3,8 @@
 import ./clusters { Cluster, Replica }
 import ./levels { Level, LevelError, Need }
 
-// A need that wasn't met, and the number of its replicas that did confirm.
-pub data Shortfall { need: Need, confirmed: Int }
+// A need that can't be met, and how many of its replicas had confirmed or still could have.
+pub data Shortfall { need: Need, available: Int }
 
 pub type Ballot {
   pub readonly cluster: Cluster,
@@ -37,8 +37,8 @@ pub fn Ballot.shortfalls(self, votes: [Bool]) -> List<Shortfall> {
   require votes.size == @replicas().size
 
   @needs
-    .map(need => Shortfall { need, confirmed: @count(need, votes) })
-    .filter(shortfall => shortfall.confirmed < shortfall.need.count)
+    .map(need => Shortfall { need, available: @count(need, votes) })
+    .filter(shortfall => shortfall.available < shortfall.need.count)
 }
 
 // The names of the replicas whose votes are true.

@@ -23,7 +23,7 @@ test "a full zone doesn't make up for a short one" {
   votes = [true, true, true, false, true, false]
   expect ballot(:each_quorum).voters(votes) == ["a1", "a2", "a3", "b2"]
   expect ballot(:each_quorum).shortfalls(votes) == [
-    Shortfall { need: Need { zone: "b", count: 2 }, confirmed: 1 },
-    Shortfall { need: Need { zone: "c", count: 1 }, confirmed: 0 },
+    Shortfall { need: Need { zone: "b", count: 2 }, available: 1 },
+    Shortfall { need: Need { zone: "c", count: 1 }, available: 0 },
   ]
 }

@@ -12,7 +12,7 @@ pub type Verdict =
   | superseded(Fingerprint)
   // The newest record, which may be a deletion, or none if the key was never written.
   | read(Record?)
-  // The level wasn't met. A write that fails isn't undone, and may still be read later.
+  // These needs can't be met. A write that fails isn't undone, and may still be read later.
   | failed(List<Shortfall>)
 
 // `confirmed` names the replicas that had confirmed by then, in the cluster's order.
@@ -93,7 +93,7 @@ pub fn Request.conclude(
   verdict = if success is some(earned) and @ballot.is_met(confirmed) {
     earned
   } else if not @ballot.is_met(possible) {
-    Verdict.failed(@ballot.shortfalls(confirmed))
+    Verdict.failed(@ballot.shortfalls(possible))
   } else {
     return none
   }

@@ -59,7 +59,7 @@ test "a read fails if its repair isn't confirmed" {
   var bench = holding([2, 1, 1])
   request = bench.read(:quorum).request
   for name in ["a1", "a2", "a3"] { expect bench.deliver(name).outcome is none }
-  shortfall = Shortfall { need: Need { zone: none, count: 2 }, confirmed: 1 }
+  shortfall = Shortfall { need: Need { zone: none, count: 2 }, available: 1 }
   step = bench.time_out(request)
   expect step.outcome == Outcome { verdict: :failed([shortfall]), confirmed: ["a1"] }
   expect step.is_finished
@@ -159,6 +159,15 @@ test "a read of each zone waits for the repair in each zone" {
   _ = bench.read(:each_quorum)
   for name in ["a1", "a2", "a3", "b1"] { expect bench.deliver(name).outcome is none }
   expect bench.deliver("b1").outcome == found(version(1), ["a1", "a2", "a3", "b1"])
+}
+
+test "a failure names only the zone that caused it, even if no record had arrived" {
+  var bench = Bench("a1 a2 a3 b1 b2")
+  bench.plant("a1 a2 a3 b1 b2", version(1))
+  request = bench.read(:each_quorum).request
+  for name in ["a2", "a3", "b1"] { _ = bench.deliver(name) }
+  shortfall = Shortfall { need: Need { zone: "b", count: 2 }, available: 1 }
+  expect bench.time_out(request).outcome?.verdict == :failed([shortfall])
 }
 
 test "a hint is neither returned by a read nor counted by it" {

@@ -63,7 +63,7 @@ test "a write fails as soon as it can't succeed, and says where it fell short" {
   expect bench.refuse("a2").outcome is none
 
   step = bench.refuse("a3")
-  shortfall = Shortfall { need: Need { zone: "a", count: 2 }, confirmed: 1 }
+  shortfall = Shortfall { need: Need { zone: "a", count: 2 }, available: 1 }
   expect step.outcome == Outcome { verdict: :failed([shortfall]), confirmed: ["a1"] }
   expect not step.is_finished
 }
