@@ -13,3 +13,13 @@
 5. No repair, hint or late write replaces a newer version.
 6. A write that a replica missed is kept until that replica has it, or has a newer one, or I drop it.
 7. Every request gets exactly one outcome, and only fails if too many replicas are absent.
+
+## Other rules
+- A level that needs nobody, or more replicas than the cluster or a zone has, is refused before anything is sent.
+- A write that fails still leaves hints for the replicas that missed it.
+- A repair that's missed leaves no hint. The next read tries again.
+- A write that's under way when its coordinator stops leaves no hints for the replicas that it was still waiting for.
+- Once a read has given up on a replica, it sends it nothing more, though a late answer from it can still count.
+- Any reply that shows a replica to be up to date clears its hint for that key, even if the request has ended.
+- Each delivery of hints carries on from the last, so one that's always refused doesn't hold up the rest.
+- `:superseded` is a success. It's only reported if a replica showed the newer record before the outcome.

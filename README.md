@@ -1,2 +1,93 @@
 # quorum
-Coordinates versioned reads and writes across replicas in several zones.
+The logic between one request and several copies of the data. You name the replicas and their zones, choose how many must answer, and feed in replies and timeouts. It gives back messages to send, and an outcome that lists who confirmed. It compares fingerprints, repairs stale replicas, and keeps missed writes as hints. It has no network, disk or clock, so it works with any of yours.
+
+Add it with `stet add PATH_TO_THIS_FOLDER you/quorum`.
+
+```stet
+import you/quorum { Cluster, Coordinator, MemoryReplica, Record, Replica, Step }
+
+// Stands in for your network and your timer. Here b1 is down, and never replies.
+fn run(edit coordinator: Coordinator, edit replicas: Map<Text, MemoryReplica>, take first: Step) {
+  var step = first, queue = List<quorum.Message>()
+  loop {
+    if step.outcome is some(outcome) {
+      match outcome.verdict {
+        :written | :superseded(_) => Console.print("written to {outcome.confirmed.join(", ")}")
+        :read(record) => Console.print("read {record?.value()?.utf8_lossy() else "nothing"}")
+        :failed(_) => Console.print("too few replicas")
+      }
+    }
+
+    if step.is_finished { return }
+    queue.extend(step.messages.filter(message => message.to != "b1"))
+    step = if queue.pop() is some(message) {
+      coordinator.receive(replicas[message.to].handle(message))
+    } else {
+      coordinator.time_out(step.request)
+    }
+  }
+}
+
+fn main() {
+  cluster = Cluster([
+    Replica { name: "a1", zone: "a" },
+    Replica { name: "a2", zone: "a" },
+    Replica { name: "b1", zone: "b" },
+  ])
+
+  var replicas = Map.of(cluster.replicas(), replica => (replica.name, MemoryReplica()))
+  var coordinator = Coordinator(session: Random.below(Int.max_value()))
+
+  write = coordinator.write(cluster, "color", Record(version: 1, value: "green"), :quorum)
+  run(edit coordinator, edit replicas, write)  // written to a1, a2
+
+  read = coordinator.read(cluster, "color", :quorum)
+  run(edit coordinator, edit replicas, read)  // read green
+
+  // b1 is back.
+  for message in coordinator.deliver_hints("b1", limit: 100) {
+    _ = coordinator.receive(replicas["b1"].handle(message))
+  }
+
+  Console.print("{coordinator.hints.count("b1")} hints left")  // 0 hints left
+}
+```
+demo/main.stet is a longer one, with two zones and a read repair.
+
+## Running requests
+`write`, `read`, `receive` and `time_out` each return a `Step` for one request, and any number of requests can overlap.
+
+| In a step | What you do |
+|-|-|
+| `messages` | Send them, and if there are any, start the request's timer again. When it fires, call `time_out`. If you know that a replica is down, pass `message.reply(:failed)` to `receive` instead of waiting. |
+| `outcome` | Answer your client. It comes once, as soon as the level is met or can't be. |
+| `hints` | Save them, if hints should survive a restart, and restore them with `coordinator.hints.add`. `hints.all()` gives those that are still needed. |
+| `is_finished` | Stop the timer. Until then keep going, even after the outcome, since that's when slow replicas get their repairs and hints. |
+
+| Level | Who has to confirm |
+|-|-|
+| `:one`, `:at_least(n)`, `:all` | That many replicas, anywhere |
+| `:quorum` | More than half of all the replicas |
+| `:local_one(zone)`, `:local_quorum(zone)` | One, or more than half, in that zone |
+| `:each_quorum` | More than half in every zone |
+| `:per_zone([("a", 2), ("b", 1)])` | That many in each of those zones |
+
+- **A write** goes to every replica. Keys and values are bytes. You choose the version, such as a timestamp, and the greatest wins. To delete, write `Record.deletion(version)`. A write that fails isn't undone, and may still be read later.
+- **A read** asks the replicas in its level's zones: the first for its record, and the rest for fingerprints. So list the nearest first. Each request takes its own cluster, so different keys can live on different replicas.
+- **Hints** are kept in memory, one for each replica and key, and have no limit. Watch `hints.count(name)`, and call `hints.drop(name)` if a replica is gone for good.
+- **A replica with its own storage** calls `Response.to(message.ask, held)`, stores `save` durably if there is one, and then sends `message.reply(answer)`. It has to keep deletions, and to do those steps for one key at a time.
+- `Message`, `Reply`, `Hint`, `Record` and `Fingerprint` work with `bytes.encode` and `bytes.try_decode`.
+
+## What's proved
+- A request only succeeds if the replicas that it lists are distinct, are in its cluster, and are as many as its level needs in each zone that it names.
+- Each of them is listed because of its own reply to that request and key, so a hint never counts. That reply showed it to hold the record that was written or read, or a newer one.
+- A read's record is one that a replica sent it, and each listed replica also reported holding nothing newer.
+- So a read is never older than a write or a read that succeeded before it began, if they have the same replicas and their levels overlap. That's proved for `:quorum` or `:each_quorum` with itself, `:local_quorum` with itself in one zone or with `:each_quorum`, `:all` with `:one`, `:quorum` or `:all`, and `:at_least` counts that add up to more than the cluster (proved.stet).
+- `Response.to` only saves a record that's newer than the one held, and no message takes a `MemoryReplica` back to an older one.
+- When a write stops waiting for a replica, either it has confirmed, or there's a hint with that record or a newer one. The coordinator keeps that hint until a reply shows that the replica has caught up, unless you drop it.
+- No request gets two outcomes, or finishes without one.
+
+These take it that replies are truthful, that a replica never loses what it has confirmed, and that each coordinator has its own session. Two values with one version are told apart by 128 bits of SHA-256.
+
+## What's only tested
+That a request finishes at all, and only fails if too many replicas are absent; which messages are sent, such as a single request for the record when replicas agree; repair after the outcome; `:superseded` and the shortfalls of a failure; that delivering hints brings every replica up to date; and the hashing and encoding of records. tests/network.tests checks every outcome against what the replicas really hold, while three coordinators overlap and restart on a network that loses, repeats and reorders messages.
