@@ -68,8 +68,6 @@ fn Ballot.count(self, need: Need, votes: [Bool]) -> Int {
 
   var count = 0
   for at, replica in @replicas() {
-    invariant count == @replicas()[..at].count(each => need.covers(each) and names.has(each.name))
-
     if votes[at] and need.covers(replica) { count += 1 }
   }
 

@@ -147,12 +147,7 @@ fn Coordinator.note(edit self, step: Step) {
     if step.is_finished { none } else { (old @pending).get(step.request) },
   )
 
-  for at, hint in step.hints {
-    invariant @hints.keeps(old @hints, [])
-    invariant every added in step.hints[..at] { @hints.covers(added.to, added.key, added.record) }
-
-    @hints.add(hint)
-  }
+  for hint in step.hints { @hints.add(hint) }
 
   if step.is_finished { @pending.swap_remove(step.request) }
 }

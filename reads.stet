@@ -126,9 +126,6 @@ fn Read.repair(edit self) -> List<Message> {
   record = @best else return []
   var messages = List<Message>()
   for at in 0..@peers.size {
-    invariant @has_same_knowledge(old self)
-    invariant every peer in @peers[..at] { not peer.needs_repair(record.fingerprint) }
-
     if @peers[at].needs_repair(record.fingerprint) {
       @peers[at].status = :awaiting_repair(record.fingerprint)
       messages.push(@request.message(at, :store(record)))

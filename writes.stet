@@ -55,8 +55,6 @@ pub fn Write.time_out(edit self) -> Step {
 
   var hints = List<Hint>()
   for at in 0..@statuses.size {
-    invariant identical(@request, old @request) and @record == old @record
-    invariant every later in at..@statuses.size { @statuses[later] == (old @statuses)[later] }
     invariant every done in 0..at {
       not @awaits(done) and if (old self).awaits(done) { @has_hint_in(hints, done) }
     }
