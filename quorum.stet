@@ -54,10 +54,17 @@ pub type Coordinator {
   claim every id, operation in @pending {
     operation.request().id == id and id.number < @next_number
   }
+  claim every method {
+    @session == old @session and @next_number >= old @next_number
+  }
 
 // The session has to differ from that of any coordinator whose replies might reach this one, such
 // as its own last run. A random number will do.
-pub fn Coordinator.new(session: Int) -> Coordinator { Coordinator { session } }
+pub fn Coordinator.new(session: Int) -> Coordinator {
+  claim result.session == session
+
+  Coordinator { session }
+}
 
 // Begins to write a record, or a deletion, to all of the cluster's replicas.
 pub fn Coordinator.write(
@@ -173,7 +180,7 @@ fn idle(request: RequestId) -> Step { Step { request, is_finished: true } }
 
 // Whether the step began a request, under an id that had never been used.
 spec fn Coordinator.has_begun(self, earlier: Coordinator, step: Step) -> Bool {
-  step.request.number == earlier.next_number
+  step.request == RequestId { session: earlier.session, number: earlier.next_number }
     and @next_number > earlier.next_number
     and @pending.has(step.request)
     and step.outcome is none
