@@ -86,6 +86,7 @@ demo/main.stet is a longer one, with two zones and a read repair.
 - `Response.to` only saves a record that's newer than the one held, and no message takes a `MemoryReplica` back to an older one.
 - When a write stops waiting for a replica, either it has confirmed, or there's a hint with that record or a newer one. The coordinator keeps that hint until a reply shows that the replica has caught up, unless you drop it.
 - No request gets two outcomes, or finishes without one.
+- `write`, `read`, `receive`, `time_out` and `deliver_hints` always return, whatever they're given. The one exception is the `panic` that `stet add` mentions, which stops a coordinator that has used all 2^63 of its request ids.
 
 These take it that replies are truthful, that a replica never loses what it has confirmed, and that each coordinator has its own session. Two values with one version are told apart by 128 bits of SHA-256.
 

@@ -86,6 +86,8 @@ pub fn Coordinator.write(
   }
 
   claim identical(@hints, old @hints)
+  claim terminates
+  claim never panics except [out_of_ids]
 
   (write, step) = Write.start(@new_request(cluster, key, level), record)
   @pending[step.request] = :writing(write)
@@ -102,6 +104,8 @@ pub fn Coordinator.read(edit self, cluster: Cluster, key: [u8], level: Level) ->
   }
 
   claim identical(@hints, old @hints)
+  claim terminates
+  claim never panics except [out_of_ids]
 
   (reading, step) = Read.start(@new_request(cluster, key, level))
   @pending[step.request] = :reading(reading)
@@ -113,6 +117,8 @@ pub fn Coordinator.read(edit self, cluster: Cluster, key: [u8], level: Level) ->
 pub fn Coordinator.receive(edit self, reply: Reply) -> Step {
   claim result.request == reply.request and @has_advanced(old self, [reply], result)
   claim @loses_no_write(old self, [reply], result)
+  claim terminates
+  claim never panics
 
   @hints.settle(reply)
   edit operation = @pending.get(reply.request) else return idle(reply.request)
@@ -126,6 +132,8 @@ pub fn Coordinator.receive(edit self, reply: Reply) -> Step {
 pub fn Coordinator.time_out(edit self, request: RequestId) -> Step {
   claim result.request == request and @has_advanced(old self, [], result)
   claim @loses_no_write(old self, [], result)
+  claim terminates
+  claim never panics
 
   edit operation = @pending.get(request) else return idle(request)
   step = operation.time_out()
@@ -137,6 +145,8 @@ pub fn Coordinator.time_out(edit self, request: RequestId) -> Step {
 // `receive`. They need no timer, since a hint stays until it's confirmed: just call this again.
 pub fn Coordinator.deliver_hints(edit self, replica: Str, limit: Size) -> List<Message> {
   claim @hints.keeps(old @hints, []) and identical(@pending, old @pending)
+  claim terminates
+  claim never panics except [out_of_ids]
 
   request = @new_id()
   @hints.next_batch(request, replica, limit)
@@ -170,9 +180,12 @@ fn Coordinator.new_request(
 }
 
 fn Coordinator.new_id(edit self) -> RequestId {
-  @next_number += 1
+  @next_number = @next_number.checked_add(1) else out_of_ids()
   RequestId { session: @session, number: @next_number - 1 }
 }
+
+// At a billion requests a second, this takes 292 years. Starting over would let an old reply count.
+fn out_of_ids() -> never { panic("a coordinator has used all of its 2^63 request ids") }
 
 fn idle(request: RequestId) -> Step { Step { request, is_finished: true } }
 

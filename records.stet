@@ -33,6 +33,9 @@ pub Record is StandIn {
 }
 
 pub fn Record.new(version: Int, value: [u8]) -> Record {
+  claim terminates
+  claim never panics
+
   hash = sha256.sha256(value)
   hash_high = hash.be64(0) else panic("a SHA-256 hash has 32 bytes")
   hash_low = hash.be64(8) else panic("a SHA-256 hash has 32 bytes")

@@ -52,6 +52,8 @@ pub fn MemoryReplica.handle(edit self, message: Message) -> Reply {
   claim every key: List<u8> { key == message.key or @get(key) == (old self).get(key) }
   claim result.answer.held() == @get(message.key)?.fingerprint
   claim if message.ask is :store(record) { not is_older(result.answer.held(), record.fingerprint) }
+  claim terminates
+  claim never panics
 
   Response { save, answer } = Response.to(message.ask, @records.get(message.key))
   if take save is some(record) { @records[message.key] = record }
