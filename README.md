@@ -86,9 +86,10 @@ demo/main.stet is a longer one, with two zones and a read repair.
 - `Response.to` only saves a record that's newer than the one held, and no message takes a `MemoryReplica` back to an older one.
 - When a write stops waiting for a replica, either it has confirmed, or there's a hint with that record or a newer one. The coordinator keeps that hint until a reply shows that the replica has caught up, unless you drop it.
 - No request gets two outcomes, or finishes without one.
+- A record gives back the version and value that it was made with. Every message, reply, hint, record and fingerprint decodes to what was encoded.
 - `write`, `read`, `receive`, `time_out` and `deliver_hints` always return, whatever they're given. The one exception is the `panic` that `stet add` mentions, which stops a coordinator that has used all 2^63 of its request ids.
 
 These take it that replies are truthful, that a replica never loses what it has confirmed, and that each coordinator has its own session. Two values with one version are told apart by 128 bits of SHA-256.
 
 ## What's only tested
-That a request finishes at all, and only fails if too many replicas are absent; which messages are sent, such as a single request for the record when replicas agree; repair after the outcome; `:superseded` and the shortfalls of a failure; that delivering hints brings every replica up to date; and the hashing and encoding of records. tests/network.tests checks every outcome against what the replicas really hold, while three coordinators overlap and restart on a network that loses, repeats and reorders messages.
+That a request finishes at all, and only fails if too many replicas are absent; which messages are sent, such as a single request for the record when replicas agree; repair after the outcome; `:superseded` and the shortfalls of a failure; that delivering hints brings every replica up to date; and the hashing of records. tests/network.tests checks every outcome against what the replicas really hold, while three coordinators overlap and restart on a network that loses, repeats and reorders messages.

@@ -1,12 +1,29 @@
-// The harm that quorums are there to prevent: a read that goes back in time. This file is only here
-// for its proofs, and the package's users can't import it.
+// Laws that span several calls, above all that a read never goes back in time. This file is only
+// here for its proofs, and the package's users can't import it.
+import bytes
 import ./clusters { Cluster, Replica }
+import ./hints { Hint }
 import ./levels { Level, named_in }
-import ./messages { Reply }
+import ./messages { Message, Reply }
 import ./reads { is_sound_read }
 import ./records { Fingerprint, Record, is_older }
 import ./requests { Outcome, Request }
 import ./writes { is_sound_write }
+
+// Whatever is sent or saved reads back as it was.
+pub proof fn encodings_read_back(
+  message: Message,
+  reply: Reply,
+  hint: Hint,
+  record: Record,
+  fingerprint: Fingerprint,
+) {
+  claim bytes.try_decode<Message>(bytes.encode(message)) == message
+  claim bytes.try_decode<Reply>(bytes.encode(reply)) == reply
+  claim bytes.try_decode<Hint>(bytes.encode(hint)) == hint
+  claim bytes.try_decode<Record>(bytes.encode(record)) == record
+  claim bytes.try_decode<Fingerprint>(bytes.encode(fingerprint)) == fingerprint
+}
 
 // A read is at least as new as a write that succeeded before it began.
 pub proof fn read_sees_earlier_write(

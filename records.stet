@@ -13,6 +13,7 @@ pub data Fingerprint is Bytes {
 
 // One version of a key: a value, or the fact that it was deleted. Copies share the value's bytes.
 pub type Record { pub readonly fingerprint: Fingerprint, contents: Frozen<List<u8>>? }
+  claim @fingerprint == fingerprint_of(@fingerprint.version, @contents?.value)
 
 pub Record is Equal
 pub Record is Bytes
@@ -33,24 +34,28 @@ pub Record is StandIn {
 }
 
 pub fn Record.new(version: Int, value: [u8]) -> Record {
+  claim result.version() == version and result.value() == value
+  claim not result.fingerprint.is_deletion
   claim terminates
   claim never panics
 
-  hash = sha256.sha256(value)
-  hash_high = hash.be64(0) else panic("a SHA-256 hash has 32 bytes")
-  hash_low = hash.be64(8) else panic("a SHA-256 hash has 32 bytes")
-  Record {
-    fingerprint: Fingerprint { version, is_deletion: false, hash_high, hash_low },
-    contents: Frozen.of(copy value),
-  }
+  Record { fingerprint: fingerprint_of(version, value), contents: Frozen.of(copy value) }
 }
 
 // A deletion is written like any other record, so that repair can't bring the old value back.
 pub fn Record.deletion(version: Int) -> Record {
-  Record {
-    fingerprint: Fingerprint { version, is_deletion: true, hash_high: 0, hash_low: 0 },
-    contents: none,
-  }
+  claim result.version() == version and result.value() is none
+  claim result.fingerprint.is_deletion
+
+  Record { fingerprint: fingerprint_of(version, none), contents: none }
+}
+
+fn fingerprint_of(version: Int, value: [u8]?) -> Fingerprint {
+  contents = value else return Fingerprint { version, is_deletion: true, hash_high: 0, hash_low: 0 }
+  hash = sha256.sha256(contents)
+  hash_high = hash.be64(0) else panic("a SHA-256 hash has 32 bytes")
+  hash_low = hash.be64(8) else panic("a SHA-256 hash has 32 bytes")
+  Fingerprint { version, is_deletion: false, hash_high, hash_low }
 }
 
 pub fn Record.version(self) -> Int { @fingerprint.version }
