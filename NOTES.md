@@ -13,6 +13,7 @@
 5. No repair, hint or late write replaces a newer version.
 6. A write that a replica missed is kept until that replica has it, or has a newer one, or I drop it.
 7. Every request gets exactly one outcome, and only fails if too many replicas are absent.
+8. What an earlier release saved or sent is still read as it was meant, and it can read what this one sends.
 
 ## Other rules
 - A level that needs nobody, or more replicas than the cluster or a zone has, is refused before anything is sent.

@@ -76,7 +76,7 @@ demo/main.stet is a longer one, with two zones and a read repair.
 - **A read** asks the replicas in its level's zones: the first for its record, and the rest for fingerprints. So list the nearest first. Each request takes its own cluster, so different keys can live on different replicas.
 - **Hints** are kept in memory, one for each replica and key, and have no limit. Watch `hints.count(name)`, and call `hints.drop(name)` if a replica is gone for good.
 - **A replica with its own storage** calls `Response.to(message.ask, held)`, stores `save` durably if there is one, and then sends `message.reply(answer)`. It has to keep deletions, and to do those steps for one key at a time.
-- `Message`, `Reply`, `Hint`, `Record` and `Fingerprint` work with `bytes.encode` and `bytes.try_decode`.
+- `Message`, `Reply`, `Hint`, `Record` and `Fingerprint` work with `bytes.encode` and `bytes.try_decode`. Their bytes stay the same from one release to the next: saved/ records their types, and tests/layout.tests has samples.
 
 ## What's proved
 - A request only succeeds if the replicas that it lists are distinct, are in its cluster, and are as many as its level needs in each zone that it names.
