@@ -79,6 +79,7 @@ demo/main.stet is a longer one, with two zones and a read repair.
 - `Message`, `Reply`, `Hint`, `Record` and `Fingerprint` work with `bytes.encode` and `bytes.try_decode`. Their bytes stay the same from one release to the next: saved/ records their types, and tests/layout.tests has samples.
 
 ## What's proved
+- A level is refused just when it asks for nobody, overall or in a zone that it names, or for more replicas than there are. A refusal changes nothing.
 - A request only succeeds if the replicas that it lists are distinct, are in its cluster, and are as many as its level needs in each zone that it names.
 - Each of them is listed because of its own reply to that request and key, so a hint never counts. That reply showed it to hold the record that was written or read, or a newer one.
 - A read's record is one that a replica sent it, and each listed replica also reported holding nothing newer.

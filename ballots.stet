@@ -16,6 +16,7 @@ pub type Ballot {
   }
 
 pub fn Ballot.new(cluster: Cluster, level: Level) -> Ballot fails LevelError {
+  claim succeeds == level.suits(cluster)
   claim if succeeds { result.cluster == cluster and result.level == level }
 
   Ballot { cluster, level: proof_only(level), needs: level.needs(cluster) }

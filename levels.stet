@@ -30,6 +30,7 @@ pub LevelError is Shown {
 
 // What the level asks of this cluster. It fails if that's nothing, or more than the cluster has.
 pub fn Level.needs(self, cluster: Cluster) -> List<Need> fails LevelError {
+  claim succeeds == @suits(cluster)
   claim if succeeds {
     every names: List<Text> {
       @is_met_by(names, cluster) == every need in result { need.is_met_by(names, cluster) }
@@ -102,12 +103,30 @@ pub spec fn Level.is_met_by(self, names: [Text], cluster: Cluster) -> Bool {
   }
 }
 
+// Whether the level asks for at least one replica, in each zone that it names, and for no more than
+// there are.
+pub spec fn Level.suits(self, cluster: Cluster) -> Bool {
+  replicas = cluster.replicas()
+  match self {
+    :one | :quorum | :all | :each_quorum => true
+    :at_least(count) => 1 <= count <= replicas.size
+    :local_one(zone) | :local_quorum(zone) => size_of(zone, replicas) >= 1
+    :per_zone(counts) => {
+      counts.size > 0 and every wanted in counts { 1 <= wanted.1 <= size_of(wanted.0, replicas) }
+    }
+  }
+}
+
+pub spec fn size_of(zone: Text, replicas: [Replica]) -> Int {
+  replicas.count(replica => replica.zone == zone)
+}
+
 pub spec fn named_in(zone: Text, names: [Text], replicas: [Replica]) -> Int {
   replicas.count(replica => replica.zone == zone and names.has(replica.name))
 }
 
 pub spec fn is_majority_in(zone: Text, names: [Text], replicas: [Replica]) -> Bool {
-  2 * named_in(zone, names, replicas) > replicas.count(replica => replica.zone == zone)
+  2 * named_in(zone, names, replicas) > size_of(zone, replicas)
 }
 
 pub spec fn Need.is_met_by(self, names: [Text], cluster: Cluster) -> Bool {

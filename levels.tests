@@ -30,3 +30,6 @@ test "a level that the cluster could never meet is refused" {
 
 expect "{LevelError.too_few_replicas(Need { zone: "b", count: 3 })}"
   == "the level needs 3 replicas, but zone b has fewer"
+
+expect "{LevelError.too_few_replicas(Need { zone: none, count: 1 })}"
+  == "the level needs 1 replica, but the cluster has fewer"

@@ -25,6 +25,18 @@ pub proof fn encodings_read_back(
   claim bytes.try_decode<Fingerprint>(bytes.encode(fingerprint)) == fingerprint
 }
 
+// A level that's accepted is met once every replica has confirmed, and never before one has.
+pub proof fn accepted_level_is_fair(level: Level, cluster: Cluster, names: [Text]) {
+  require level.suits(cluster)
+  claim if every replica in cluster.replicas() { names.has(replica.name) } {
+    level.is_met_by(names, cluster)
+  }
+
+  claim if level.is_met_by(names, cluster) {
+    any replica in cluster.replicas() { names.has(replica.name) }
+  }
+}
+
 // A read is at least as new as a write that succeeded before it began.
 pub proof fn read_sees_earlier_write(
   write: Request,

@@ -74,6 +74,8 @@ pub fn Coordinator.write(
   take record: Record,
   level: Level,
 ) -> Step fails LevelError {
+  claim succeeds == level.suits(cluster)
+  claim if fails { identical(self, old self) }
   claim if succeeds {
     @has_begun(old self, result)
       and @pending[result.request] is :writing(begun)
@@ -97,6 +99,8 @@ pub fn Coordinator.write(
 // Begins to read a key from the replicas in the level's zones.
 pub fn Coordinator.read(edit self, cluster: Cluster, key: [u8], level: Level) -> Step
     fails LevelError {
+  claim succeeds == level.suits(cluster)
+  claim if fails { identical(self, old self) }
   claim if succeeds {
     @has_begun(old self, result)
       and @pending[result.request] is :reading(begun)
