@@ -129,6 +129,13 @@ pub spec fn Request.is_met_by(self, names: [Text]) -> Bool {
     }
 }
 
+// Whether the reply is to this request, and from one of its replicas.
+pub spec fn Request.owns(self, reply: Reply) -> Bool {
+  reply.request == @id
+    and reply.key == @key
+    and any replica in @ballot.replicas() { replica.name == reply.from }
+}
+
 // Whether the reply is this replica's own word, to this request, on what it holds.
 pub spec fn Request.is_answered_by(self, reply: Reply, name: Text) -> Bool {
   reply.request == @id and reply.key == @key and reply.from == name and reply.answer is not :failed

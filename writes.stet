@@ -22,8 +22,10 @@ pub type Write {
       )
     }
   }
+  claim is_newest_rival(@newer, @record, @request, @request.heard)
 
 pub fn Write.start(take request: Request, take record: Record) -> (Write, Step) {
+  proved require request.heard.size == 0
   claim every at in 0..result.0.statuses.size { result.0.awaits(at) }
 
   messages = List.filled_by(request.size(), at => request.message(at, :store(record)))
@@ -123,14 +125,33 @@ spec fn Write.has_hint_in(self, hints: [Hint], at: Int) -> Bool {
 }
 
 // Enough different replicas confirmed, and each said itself that it holds the record or a newer
-// one.
+// one. It's superseded just if a replica has shown a newer record, and then by the newest.
 pub spec fn is_sound_write(
   outcome: Outcome,
   request: Request,
   heard: [Reply],
   record: Record,
 ) -> Bool {
+  rival: Fingerprint? = if outcome.verdict is :superseded(newer) { newer } else { none }
   outcome.verdict is :written | :superseded(_)
+    and is_newest_rival(rival, record, request, heard)
     and request.is_met_by(outcome.confirmed)
     and every name in outcome.confirmed { request.saw_at_least(heard, name, record.fingerprint) }
+}
+
+// Whether `rival` is the newest record that a replica has shown, or none if none beats this one.
+spec fn is_newest_rival(
+  rival: Fingerprint?,
+  record: Record,
+  request: Request,
+  heard: [Reply],
+) -> Bool {
+  newest = rival else record.fingerprint
+  (every reply in heard {
+    not (request.owns(reply) and is_older(newest, reply.answer.held()))
+  })
+    and if rival is not none {
+      is_older(record.fingerprint, rival)
+        and any reply in heard { request.owns(reply) and reply.answer.held() == rival }
+    }
 }

@@ -87,6 +87,17 @@ test "a write that loses to a newer version says so" {
   expect bench.held_by("a2") == newer
 }
 
+test "a write that loses to several versions names the newest, whenever it was reported" {
+  var bench = Bench("a1 a2 a3")
+  for at, version in each([9, 5, 3], [5, 9, 3], [3, 5, 9]) {
+    bench.plant("a{at + 1}", Record(version, "new"))
+  }
+
+  _ = bench.write(Record(1, "x"), :all)
+  for name in ["a1", "a2"] { _ = bench.deliver(name) }
+  expect bench.deliver("a3").outcome?.verdict == :superseded(Record(9, "new").fingerprint)
+}
+
 test "a level that can't be met starts nothing" {
   var bench = Bench("a1 a2")
   expect bench.write(Record(1, "x"), :at_least(3)) fails :too_few_replicas(_)
