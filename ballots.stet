@@ -14,6 +14,9 @@ pub type Ballot {
   claim every names: List<Text> {
     @level.is_met_by(names, @cluster) == every need in @needs { need.is_met_by(names, @cluster) }
   }
+  claim every replica in @cluster.replicas() {
+    @level.reaches(replica.zone) == any need in @needs { need.covers(replica) }
+  }
 
 pub fn Ballot.new(cluster: Cluster, level: Level) -> Ballot fails LevelError {
   claim succeeds == level.suits(cluster)
@@ -25,7 +28,11 @@ pub fn Ballot.new(cluster: Cluster, level: Level) -> Ballot fails LevelError {
 pub fn Ballot.replicas(self) -> [Replica] { @cluster.replicas() }
 
 // Whether this replica's vote could help to meet the level.
-pub fn Ballot.involves(self, replica: Replica) -> Bool { @needs.any(need => need.covers(replica)) }
+pub fn Ballot.involves(self, replica: Replica) -> Bool {
+  claim if @replicas().has(replica) { result == @level.reaches(replica.zone) }
+
+  @needs.any(need => need.covers(replica))
+}
 
 pub fn Ballot.is_met(self, votes: [Bool]) -> Bool {
   require votes.size == @replicas().size

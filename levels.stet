@@ -38,6 +38,12 @@ pub fn Level.needs(self, cluster: Cluster) -> List<Need> fails LevelError {
   }
 
   claim if succeeds {
+    every replica in cluster.replicas() {
+      @reaches(replica.zone) == any need in result { need.covers(replica) }
+    }
+  }
+
+  claim if succeeds {
     result.size > 0 and every need in result { need.count >= 1 }
   }
 
@@ -114,6 +120,15 @@ pub spec fn Level.suits(self, cluster: Cluster) -> Bool {
     :per_zone(counts) => {
       counts.size > 0 and every wanted in counts { 1 <= wanted.1 <= size_of(wanted.0, replicas) }
     }
+  }
+}
+
+// Whether this zone's replicas count toward the level.
+pub spec fn Level.reaches(self, zone: Text) -> Bool {
+  match self {
+    :one | :at_least(_) | :quorum | :all | :each_quorum => true
+    :local_one(local) | :local_quorum(local) => zone == local
+    :per_zone(counts) => any wanted in counts { wanted.0 == zone }
   }
 }
 

@@ -1,6 +1,6 @@
 // A read or a write that's under way.
 import ./messages { Reply }
-import ./reads { Read, is_sound_read }
+import ./reads { Read, is_sound_follow_up, is_sound_read }
 import ./requests { Outcome, Request, Step }
 import ./writes { Write, is_sound_write }
 
@@ -8,6 +8,7 @@ pub type Operation = reading(Read) | writing(Write)
 
 pub fn Operation.receive(edit self, reply: Reply) -> Step {
   claim @follows(old self, [reply], result)
+  claim (old self).may_send(result, [reply])
 
   match edit self {
     :reading(reading) => reading.receive(reply)
@@ -17,6 +18,7 @@ pub fn Operation.receive(edit self, reply: Reply) -> Step {
 
 pub fn Operation.time_out(edit self) -> Step {
   claim @follows(old self, [], result)
+  claim (old self).may_send(result, [])
 
   match edit self {
     :reading(reading) => reading.time_out()
@@ -48,5 +50,16 @@ pub spec fn Operation.bears_out(self, outcome: Outcome, replies: [Reply]) -> Boo
   match self {
     :reading(reading) => is_sound_read(outcome, reading.request, heard)
     :writing(write) => is_sound_write(outcome, write.request, heard, write.record)
+  }
+}
+
+// Whether the operation may send this step's messages, once it has had these further replies.
+pub spec fn Operation.may_send(self, step: Step, replies: [Reply]) -> Bool {
+  opaque
+  match self {
+    :reading(reading) => every message in step.messages {
+      is_sound_follow_up(message, reading.request, reading.request.heard + replies)
+    }
+    :writing(_) => step.messages.size == 0
   }
 }

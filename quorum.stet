@@ -81,6 +81,7 @@ pub fn Coordinator.write(
       and @pending[result.request] is :writing(begun)
       and begun.request.is_new(cluster, key, level)
       and begun.record == old record
+      and begun.opens_with(result)
   }
 
   claim if succeeds and @pending[result.request] is :writing(begun) {
@@ -105,6 +106,7 @@ pub fn Coordinator.read(edit self, cluster: Cluster, key: [u8], level: Level) ->
     @has_begun(old self, result)
       and @pending[result.request] is :reading(begun)
       and begun.request.is_new(cluster, key, level)
+      and begun.opens_with(result)
   }
 
   claim identical(@hints, old @hints)
@@ -205,15 +207,17 @@ spec fn Coordinator.has_begun(self, earlier: Coordinator, step: Step) -> Bool {
     and @leaves_others(earlier, step.request)
 }
 
-// Whether the step is a sound one for its request, which was given these replies. A success is
-// borne out by the replicas' answers, and a request gets one outcome before it's forgotten.
+// Whether the step is a sound one for its request, which was given these replies. Its messages
+// and any success are borne out by the replicas' answers, and a request gets one outcome before
+// it's forgotten.
 spec fn Coordinator.has_advanced(self, earlier: Coordinator, replies: [Reply], step: Step) -> Bool {
   if not @leaves_others(earlier, step.request) or @next_number != earlier.next_number {
     return false
   }
 
   if @pending.has(step.request) == step.is_finished { return false }
-  before = earlier.pending.get(step.request) else return step.outcome is none and step.is_finished
+  before = earlier.pending.get(step.request) else return step == idle(step.request)
+  if not before.may_send(step, replies) { return false }
   if step.outcome is some(outcome) {
     if before.request().has_outcome { return false }
     if outcome.is_success() and not before.bears_out(outcome, replies) { return false }

@@ -31,9 +31,15 @@ pub type Read {
     }
   }
   claim every peer in @peers { peer.status is not :idle or peer.report is not none }
-  claim @best is none or was_sent(@best, @request, @request.heard)
+  claim every at, peer in @peers {
+    peer.status is :absent or @request.ballot.level.reaches(@request.ballot.replicas()[at].zone)
+  }
+  claim is_newest_sent(@best, @request, @request.heard)
 
 pub fn Read.start(take request: Request) -> (Read, Step) {
+  proved require request.heard.size == 0
+  claim result.0.opens_with(result.1)
+
   var peers = List<Peer>(), messages = List<Message>()
   for at, replica in request.ballot.replicas() {
     if not request.ballot.involves(replica) {
@@ -92,6 +98,7 @@ fn Read.next_step(edit self) -> Step {
 // Asks the replica with the newest fingerprint for its record, unless a record is on its way.
 fn Read.fetch(edit self) -> List<Message> {
   claim @has_same_knowledge(old self)
+  claim every message in result { is_sound_follow_up(message, @request, @request.heard) }
   claim if (old @peers).any(peer => peer.is_ahead_of(@best?.fingerprint)) {
     @peers.any(peer => peer.is_awaited())
   }
@@ -105,6 +112,12 @@ fn Read.fetch(edit self) -> List<Message> {
         and every earlier in @peers[..at] { not earlier.is_ahead_of(newest) }
     }
 
+    invariant if source is some(chosen) {
+      0 <= chosen < at
+        and @peers[chosen].is_ahead_of(@best?.fingerprint)
+        and is_older(@best?.fingerprint, newest)
+    }
+
     if peer.is_ahead_of(newest) {
       source = at
       newest = peer.report?.first
@@ -112,6 +125,7 @@ fn Read.fetch(edit self) -> List<Message> {
   }
 
   at = source else return []
+  prove is_newer_than_all_sent(@peers[at].report?.first, @request, @request.heard)
   @peers[at].status = :awaiting_record
   [@request.message(at, :send_record)]
 }
@@ -119,6 +133,7 @@ fn Read.fetch(edit self) -> List<Message> {
 // Sends the best record to each idle replica that has reported only older ones.
 fn Read.repair(edit self) -> List<Message> {
   claim @has_same_knowledge(old self)
+  claim every message in result { is_sound_follow_up(message, @request, @request.heard) }
   claim if @best is some(best) {
     every peer in @peers { not peer.needs_repair(best.fingerprint) }
   }
@@ -177,20 +192,34 @@ fn Peer.confirms(self, best: Fingerprint?) -> Bool {
   @report is some(report) and not is_older(best, report.first) and not is_older(report.newest, best)
 }
 
+// Whether the step just asks each replica in the level's zones, in order: the first for its record,
+// and the rest for their fingerprints.
+pub spec fn Read.opens_with(self, step: Step) -> Bool {
+  asked = @request.ballot.replicas().filter(replica => @request.ballot.level.reaches(replica.zone))
+  step.hints.size == 0 and step.messages.size == asked.size and every at, message in step.messages {
+    @request.labels(message)
+      and message.to == asked[at].name
+      and if at == 0 { message.ask is :send_record } else { message.ask is :send_fingerprint }
+  }
+}
+
 // Whether this read came from `earlier` by a sound step, in which it was given these replies.
 pub spec fn Read.follows(self, earlier: Read, replies: [Reply], step: Step) -> Bool {
   @request.continues(earlier.request, replies)
     and step.concludes_once(earlier.request, @request)
+    and step.hints.size == 0
+    and (every message in step.messages { is_sound_follow_up(message, @request, @request.heard) })
     and if step.outcome is some(outcome) and outcome.is_success() {
       is_sound_read(outcome, @request, @request.heard)
     }
 }
 
-// The result is a record that a replica sent, or none. Enough different replicas confirmed it. Each
-// said itself that it held nothing newer, and also that it held that record or a newer one.
+// The result is the newest record that a replica sent, or none. Enough different replicas confirmed
+// it. Each said itself that it held nothing newer, and also that it held that record or a newer
+// one.
 pub spec fn is_sound_read(outcome: Outcome, request: Request, heard: [Reply]) -> Bool {
   outcome.verdict is :read(record)
-    and (record is none or was_sent(record, request, heard))
+    and is_newest_sent(record, request, heard)
     and request.is_met_by(outcome.confirmed)
     and every name in outcome.confirmed {
       request.saw_at_most(heard, name, record?.fingerprint)
@@ -198,15 +227,50 @@ pub spec fn is_sound_read(outcome: Outcome, request: Request, heard: [Reply]) ->
     }
 }
 
-spec fn was_sent(record: Record?, request: Request, heard: [Reply]) -> Bool {
-  any reply in heard {
-    request.is_answered_by(reply, reply.from) and reply.answer is :record(sent) and sent == record
+// After its first messages, a read only turns to replicas in its level's zones that have answered.
+// It asks one for a record that's newer than any it has been sent, or it sends the newest of those
+// to one that has shown an older record.
+pub spec fn is_sound_follow_up(message: Message, request: Request, heard: [Reply]) -> Bool {
+  request.labels(message)
+    and (any replica in request.ballot.replicas() {
+      replica.name == message.to and request.ballot.level.reaches(replica.zone)
+    })
+    and match message.ask {
+      :send_fingerprint => false
+      :send_record => any reply in heard {
+        request.is_answered_by(reply, message.to)
+          and is_newer_than_all_sent(reply.answer.held(), request, heard)
+      }
+      :store(record) => is_newest_sent(record, request, heard) and any reply in heard {
+        request.is_answered_by(reply, message.to)
+          and is_older(reply.answer.held(), record.fingerprint)
+      }
+    }
+}
+
+// Whether this is the newest record that the request's replicas have sent it, or none if they've
+// sent none.
+spec fn is_newest_sent(record: Record?, request: Request, heard: [Reply]) -> Bool {
+  (record is none or any reply in heard {
+    request.owns(reply) and reply.answer is :record(sent) and sent == record
+  })
+    and every reply in heard {
+      if request.owns(reply) and reply.answer is :record(sent) {
+        not is_older(record?.fingerprint, sent?.fingerprint)
+      }
+    }
+}
+
+spec fn is_newer_than_all_sent(held: Fingerprint?, request: Request, heard: [Reply]) -> Bool {
+  held is not none and every reply in heard {
+    if request.owns(reply) and reply.answer is :record(sent) { is_older(sent?.fingerprint, held) }
   }
 }
 
 spec fn Report.was_made_by(self, name: Text, request: Request) -> Bool {
   request.saw_at_most(request.heard, name, @first)
     and request.saw_at_least(request.heard, name, @newest)
+    and not is_older(@newest, @first)
 }
 
 // Whether the read has only sent messages since `earlier`, and has learned nothing.

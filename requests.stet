@@ -129,6 +129,11 @@ pub spec fn Request.is_met_by(self, names: [Text]) -> Bool {
     }
 }
 
+// Whether the message carries this request's id and key.
+pub spec fn Request.labels(self, message: Message) -> Bool {
+  message.request == @id and message.key == @key
+}
+
 // Whether the reply is to this request, and from one of its replicas.
 pub spec fn Request.owns(self, reply: Reply) -> Bool {
   reply.request == @id

@@ -27,6 +27,7 @@ pub type Write {
 pub fn Write.start(take request: Request, take record: Record) -> (Write, Step) {
   proved require request.heard.size == 0
   claim every at in 0..result.0.statuses.size { result.0.awaits(at) }
+  claim result.0.opens_with(result.1)
 
   messages = List.filled_by(request.size(), at => request.message(at, :store(record)))
   step = Step { request: request.id, messages }
@@ -90,11 +91,25 @@ fn Write.next_step(edit self, take hints: List<Hint>) -> Step {
   }
 }
 
+// Whether the step just asks each replica, in order, to store this write's record.
+pub spec fn Write.opens_with(self, step: Step) -> Bool {
+  replicas = @request.ballot.replicas()
+  step.hints.size == 0
+    and step.messages.size == replicas.size
+    and every at, message in step.messages {
+      @request.labels(message)
+        and message.to == replicas[at].name
+        and message.ask is :store(sent)
+        and sent == @record
+    }
+}
+
 // Whether this write came from `earlier` by a sound step, in which it was given these replies.
 pub spec fn Write.follows(self, earlier: Write, replies: [Reply], step: Step) -> Bool {
   @request.continues(earlier.request, replies)
     and @record == earlier.record
     and step.concludes_once(earlier.request, @request)
+    and step.messages.size == 0
     and if step.outcome is some(outcome) and outcome.is_success() {
       is_sound_write(outcome, @request, @request.heard, @record)
     }
