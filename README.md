@@ -87,7 +87,9 @@ demo/main.stet is a longer one, with two zones and a read repair.
 - So a read is never older than a write or a read that succeeded before it began, if they have the same replicas and their levels overlap. That's proved for `:quorum` or `:each_quorum` with itself, `:local_quorum` with itself in one zone or with `:each_quorum`, `:all` with `:one`, `:quorum` or `:all`, and `:at_least` counts that add up to more than the cluster (proved.stet).
 - A write sends its own key and record to every replica, once. A read asks just the replicas in its level's zones, the first for its record and the rest for fingerprints. After that it only asks for a record that's newer than any it has, and only repairs a replica that has shown an older record, with the newest that a replica has sent it.
 - `Response.to` only saves a record that's newer than the one held, and no message takes a `MemoryReplica` back to an older one.
-- When a write stops waiting for a replica, either it has confirmed, or there's a hint with that record or a newer one. The coordinator keeps that hint until a reply shows that the replica has caught up, unless you drop it.
+- When a write stops waiting for a replica, either it has confirmed, or there's a hint with that record or a newer one. The coordinator keeps that hint until a reply shows that the replica has caught up, unless you drop it. It forgets it as soon as one does.
+- The coordinator only makes a hint from a write's own key and record, for a replica that failed or timed out, and lists it in the step. `hints.all()` gives just the hints that are kept.
+- A delivery sends as many of a replica's hints as its limit allows, each once and as it's kept. Delivering them all to a `MemoryReplica` gives it every write that it missed, or a newer one, and leaves it no hints.
 - No request gets two outcomes, or finishes without one.
 - A record gives back the version and value that it was made with. Every message, reply, hint, record and fingerprint decodes to what was encoded.
 - `write`, `read`, `receive`, `time_out` and `deliver_hints` always return, whatever they're given. The one exception is the `panic` that `stet add` mentions, which stops a coordinator that has used all 2^63 of its request ids.
@@ -95,4 +97,4 @@ demo/main.stet is a longer one, with two zones and a read repair.
 These take it that replies are truthful, that a replica never loses what it has confirmed, and that each coordinator has its own session. Two values with one version are told apart by 128 bits of SHA-256.
 
 ## What's only tested
-That a request finishes at all, and only fails if too many replicas are absent; that replicas which agree cost a single request for the record; repair after the outcome; the shortfalls of a failure; that delivering hints brings every replica up to date; and the hashing of records. tests/network.tests checks every outcome against what the replicas really hold, while three coordinators overlap and restart on a network that loses, repeats and reorders messages.
+That a request finishes at all, and only fails if too many replicas are absent; that replicas which agree cost a single request for the record; repair after the outcome; the shortfalls of a failure; that small deliveries of hints take turns; and the hashing of records. tests/network.tests checks every outcome against what the replicas really hold, while three coordinators overlap and restart on a network that loses, repeats and reorders messages.

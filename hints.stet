@@ -23,6 +23,13 @@ pub fn Hints.count(self, replica: Str) -> Size { @backlogs.get(replica)?.records
 pub fn Hints.replicas(self) -> List<Text> { @backlogs.keys() }
 
 pub fn Hints.all(self) -> List<Hint> {
+  claim every hint in result { @get(hint.to, hint.key) == hint.record }
+  claim every replica: Text {
+    every key: List<u8> {
+      @get(replica, key) is none or any hint in result { hint.to == replica and hint.key == key }
+    }
+  }
+
   var hints = List<Hint>()
   for to, backlog in @backlogs {
     for key, record in backlog.records { hints.push(Hint { to, key, record }) }
@@ -35,6 +42,7 @@ pub fn Hints.all(self) -> List<Hint> {
 // so this is for restoring saved ones.
 pub fn Hints.add(edit self, hint: Hint) {
   claim @covers(hint.to, hint.key, hint.record) and @keeps(old self, [])
+  claim @adds_only(old self, [hint])
 
   if is_older(@get(hint.to, hint.key)?.fingerprint, hint.record.fingerprint) {
     @backlogs.get_or_insert(hint.to, Backlog {}).records[hint.key] = hint.record
@@ -54,7 +62,7 @@ pub fn Hints.drop(edit self, replica: Str) {
 
 // Forgets the hint that this reply shows to be no longer needed, if there is one.
 internal fn Hints.settle(edit self, reply: Reply) {
-  claim @keeps(old self, [reply])
+  claim @keeps(old self, [reply]) and @adds_only(old self, []) and @is_settled_by(reply)
 
   edit backlog = @backlogs.get(reply.from) else return
   hinted = backlog.records.get(reply.key) else return
@@ -66,18 +74,39 @@ internal fn Hints.settle(edit self, reply: Reply) {
 
 // Returns messages for the next few of a replica's hints. Those stay until they're settled.
 internal fn Hints.next_batch(edit self, request: RequestId, to: Str, limit: Size) -> List<Message> {
-  claim @keeps(old self, [])
+  claim @keeps(old self, []) and @adds_only(old self, [])
+  claim (old self).is_batch(result, to, limit)
+  claim every message in result { message.request == request }
 
   edit backlog = @backlogs.get(to) else return []
   var messages = List<Message>()
-  for _ in 0..min(limit, backlog.records.size) {
+  spec size = backlog.records.size
+  spec start = if backlog.cursor < size { backlog.cursor } else { 0 }
+  for sent in 0..min(limit, backlog.records.size) {
+    invariant messages.size == sent
+    invariant sent == size
+      or (if backlog.cursor < size { backlog.cursor } else { 0 }) == wrapped(start + sent, size)
+    invariant every i, message in messages {
+      message.key == backlog.records.key_at(wrapped(start + i, size))
+    }
+
     at = if backlog.cursor < backlog.records.size { backlog.cursor } else { 0 }
     ask: Ask = :store(backlog.records.value_at(at))
     messages.push(Message { request, to, key: backlog.records.key_at(at), ask })
     backlog.cursor = at + 1
   }
 
+  prove if limit >= size {
+    every at in 0..size {
+      messages[wrapped(at + size - start, size)].key == backlog.records.key_at(at)
+    }
+  }
+
   messages
+}
+
+spec fn wrapped(at: Int, size: Int) -> Int {
+  if at < size { at } else { at - size }
 }
 
 // Whether there's a hint that would bring the replica up to this record, or past it.
@@ -99,4 +128,41 @@ pub spec fn Hints.keeps(self, earlier: Hints, replies: [Reply]) -> Bool {
       }
     }
   }
+}
+
+// Whether each hint is an earlier one, or one of these, so that none is made up or misfiled.
+pub spec fn Hints.adds_only(self, earlier: Hints, added: [Hint]) -> Bool {
+  every replica: Text {
+    every key: List<u8> {
+      if @get(replica, key) is some(record) {
+        earlier.get(replica, key) == record or any hint in added {
+          hint.to == replica and hint.key == key and hint.record == record
+        }
+      }
+    }
+  }
+}
+
+// Whether no hint is left that the reply shows to have arrived.
+pub spec fn Hints.is_settled_by(self, reply: Reply) -> Bool {
+  if @get(reply.from, reply.key) is some(record) {
+    is_older(reply.answer.held(), record.fingerprint)
+  }
+}
+
+// Whether the messages ask the replica to store as many of its hints as the limit allows, each
+// once.
+pub spec fn Hints.is_batch(self, messages: [Message], to: Text, limit: Int) -> Bool {
+  messages.size == min(limit, @count(to))
+    and (every message in messages {
+      message.to == to and message.ask is :store(record) and @get(to, message.key) == record
+    })
+    and (every j in 0..messages.size {
+      every i in 0..j { messages[i].key != messages[j].key }
+    })
+    and if limit >= @count(to) {
+      every key: List<u8> {
+        @get(to, key) is none or any message in messages { message.key == key }
+      }
+    }
 }

@@ -53,13 +53,14 @@ pub spec fn Operation.bears_out(self, outcome: Outcome, replies: [Reply]) -> Boo
   }
 }
 
-// Whether the operation may send this step's messages, once it has had these further replies.
+// Whether the operation may send this step's messages and leave its hints, given these replies.
 pub spec fn Operation.may_send(self, step: Step, replies: [Reply]) -> Bool {
   opaque
   match self {
-    :reading(reading) => every message in step.messages {
+    :reading(reading) => step.hints.size == 0 and every message in step.messages {
       is_sound_follow_up(message, reading.request, reading.request.heard + replies)
     }
-    :writing(_) => step.messages.size == 0
+    :writing(write) => step.messages.size == 0
+      and every hint in step.hints { write.may_leave(hint, replies) }
   }
 }

@@ -5,8 +5,10 @@ import ./clusters { Cluster, Replica }
 import ./hints { Hint }
 import ./levels { Level, named_in }
 import ./messages { Message, Reply }
+import ./quorum { Coordinator }
 import ./reads { is_sound_read }
 import ./records { Fingerprint, Record, is_older }
+import ./replicas { MemoryReplica }
 import ./requests { Outcome, Request }
 import ./writes { is_sound_write }
 
@@ -34,6 +36,32 @@ pub proof fn accepted_level_is_fair(level: Level, cluster: Cluster, names: [Text
 
   claim if level.is_met_by(names, cluster) {
     any replica in cluster.replicas() { names.has(replica.name) }
+  }
+}
+
+// Delivering a replica's hints gives it every write that it missed, and leaves it none.
+pub fn deliver_all(edit coordinator: Coordinator, edit replica: MemoryReplica, name: Str) {
+  claim every key: List<u8> {
+    coordinator.hints.get(name, key) is none
+      and not is_older(
+        replica.get(key)?.fingerprint,
+        (old coordinator).hints.get(name, key)?.fingerprint,
+      )
+  }
+
+  messages = coordinator.deliver_hints(name, limit: coordinator.hints.count(name))
+  for sent, message in messages {
+    invariant coordinator.hints.adds_only((old coordinator).hints, [])
+    invariant identical(coordinator.unfinished(), (old coordinator).unfinished())
+    invariant every done in messages[..sent] {
+      coordinator.hints.get(name, done.key) is none
+        and not is_older(
+          replica.get(done.key)?.fingerprint,
+          (old coordinator).hints.get(name, done.key)?.fingerprint,
+        )
+    }
+
+    _ = coordinator.receive(replica.handle(message))
   }
 }
 

@@ -123,6 +123,7 @@ pub fn Coordinator.read(edit self, cluster: Cluster, key: [u8], level: Level) ->
 pub fn Coordinator.receive(edit self, reply: Reply) -> Step {
   claim result.request == reply.request and @has_advanced(old self, [reply], result)
   claim @loses_no_write(old self, [reply], result)
+  claim @hints.adds_only(old @hints, result.hints) and @hints.is_settled_by(reply)
   claim terminates
   claim never panics
 
@@ -138,6 +139,7 @@ pub fn Coordinator.receive(edit self, reply: Reply) -> Step {
 pub fn Coordinator.time_out(edit self, request: RequestId) -> Step {
   claim result.request == request and @has_advanced(old self, [], result)
   claim @loses_no_write(old self, [], result)
+  claim @hints.adds_only(old @hints, result.hints)
   claim terminates
   claim never panics
 
@@ -151,6 +153,11 @@ pub fn Coordinator.time_out(edit self, request: RequestId) -> Step {
 // `receive`. They need no timer, since a hint stays until it's confirmed: just call this again.
 pub fn Coordinator.deliver_hints(edit self, replica: Str, limit: Size) -> List<Message> {
   claim @hints.keeps(old @hints, []) and identical(@pending, old @pending)
+  claim @hints.adds_only(old @hints, []) and (old @hints).is_batch(result, replica, limit)
+  claim every message in result {
+    message.request.session == @session and not @pending.has(message.request)
+  }
+
   claim terminates
   claim never panics except [out_of_ids]
 
@@ -162,7 +169,7 @@ pub fn Coordinator.deliver_hints(edit self, replica: Str, limit: Size) -> List<M
 pub fn Coordinator.unfinished(self) -> List<RequestId> { @pending.keys() }
 
 fn Coordinator.note(edit self, step: Step) {
-  claim @hints.keeps(old @hints, [])
+  claim @hints.keeps(old @hints, []) and @hints.adds_only(old @hints, step.hints)
   claim every hint in step.hints { @hints.covers(hint.to, hint.key, hint.record) }
   claim @leaves_others(old self, step.request) and @next_number == old @next_number
   claim identical(

@@ -50,6 +50,10 @@ pub fn MemoryReplica.handle(edit self, message: Message) -> Reply {
   }
 
   claim every key: List<u8> { key == message.key or @get(key) == (old self).get(key) }
+  claim result.request == message.request
+    and result.from == message.to
+    and result.key == message.key
+  claim result.answer == Response.to(message.ask, (old self).get(message.key)).answer
   claim result.answer.held() == @get(message.key)?.fingerprint
   claim if message.ask is :store(record) { not is_older(result.answer.held(), record.fingerprint) }
   claim terminates

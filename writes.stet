@@ -37,6 +37,7 @@ pub fn Write.start(take request: Request, take record: Record) -> (Write, Step) 
 
 pub fn Write.receive(edit self, reply: Reply) -> Step {
   claim @follows(old self, [reply], result) and @accounts_for(old self, result)
+  claim every hint in result.hints { (old self).may_leave(hint, [reply]) }
 
   var hints = List<Hint>()
   if @request.hear(reply) is some(at) {
@@ -54,6 +55,7 @@ pub fn Write.receive(edit self, reply: Reply) -> Step {
 
 pub fn Write.time_out(edit self) -> Step {
   claim @follows(old self, [], result) and @accounts_for(old self, result)
+  claim every hint in result.hints { (old self).may_leave(hint, []) }
   claim result.is_finished
 
   var hints = List<Hint>()
@@ -129,6 +131,19 @@ pub spec fn Write.accounts_for(self, earlier: Write, step: Step) -> Bool {
         or @has_hint_in(step.hints, at)
     }
   }
+}
+
+// Whether the hint has this write's key and record, and is for an awaited replica that has missed
+// it. That takes a timeout, which brings no replies, or the replica's own reply.
+pub spec fn Write.may_leave(self, hint: Hint, replies: [Reply]) -> Bool {
+  hint.key == @request.key
+    and hint.record == @record
+    and (any at, replica in @request.ballot.replicas() { replica.name == hint.to and @awaits(at) })
+    and every reply in replies {
+      @request.owns(reply)
+        and reply.from == hint.to
+        and is_older(reply.answer.held(), @record.fingerprint)
+    }
 }
 
 spec fn Write.has_hint_in(self, hints: [Hint], at: Int) -> Bool {
