@@ -37,6 +37,7 @@ pub fn Ballot.involves(self, replica: Replica) -> Bool {
 pub fn Ballot.is_met(self, votes: [Bool]) -> Bool {
   require votes.size == @replicas().size
   claim result == @level.is_met_by(@voters(votes), @cluster)
+  claim if not result { @needs_more_than(votes) }
 
   @needs.all(need => @count(need, votes) >= need.count)
 }
@@ -80,4 +81,16 @@ fn Ballot.count(self, need: Need, votes: [Bool]) -> Int {
   }
 
   count
+}
+
+// Whether each set of replicas that would meet the level includes one whose vote counts, and is
+// false.
+pub spec fn Ballot.needs_more_than(self, votes: [Bool]) -> Bool {
+  every names: List<Text> {
+    if @level.is_met_by(names, @cluster) {
+      any at, replica in @replicas() {
+        names.has(replica.name) and @level.reaches(replica.zone) and votes.get(at) == false
+      }
+    }
+  }
 }

@@ -1,5 +1,6 @@
 // A read or a write that's under way.
 import ./messages { Reply }
+import ./progress { Progress }
 import ./reads { Read, is_sound_follow_up, is_sound_read }
 import ./requests { Outcome, Request, Step }
 import ./writes { Write, is_sound_write }
@@ -9,6 +10,8 @@ pub type Operation = reading(Read) | writing(Write)
 pub fn Operation.receive(edit self, reply: Reply) -> Step {
   claim @follows(old self, [reply], result)
   claim (old self).may_send(result, [reply])
+  claim @progress().gives_up_fairly((old self).progress(), [reply])
+  claim (old self).progress().fails_fairly([reply], result)
 
   match edit self {
     :reading(reading) => reading.receive(reply)
@@ -19,6 +22,8 @@ pub fn Operation.receive(edit self, reply: Reply) -> Step {
 pub fn Operation.time_out(edit self) -> Step {
   claim @follows(old self, [], result)
   claim (old self).may_send(result, [])
+  claim @progress().gives_up_fairly((old self).progress(), [])
+  claim (old self).progress().fails_fairly([], result)
 
   match edit self {
     :reading(reading) => reading.time_out()
@@ -30,6 +35,14 @@ pub spec fn Operation.request(self) -> Request {
   match self {
     :reading(reading) => reading.request
     :writing(write) => write.request
+  }
+}
+
+pub spec fn Operation.progress(self) -> Progress {
+  opaque
+  match self {
+    :reading(reading) => reading.progress()
+    :writing(write) => write.progress()
   }
 }
 

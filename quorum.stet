@@ -122,6 +122,7 @@ pub fn Coordinator.read(edit self, cluster: Cluster, key: [u8], level: Level) ->
 // `message.reply(:failed)`, so that its request needn't wait for the timer.
 pub fn Coordinator.receive(edit self, reply: Reply) -> Step {
   claim result.request == reply.request and @has_advanced(old self, [reply], result)
+  claim @makes_progress(old self, [reply], result)
   claim @loses_no_write(old self, [reply], result)
   claim @hints.adds_only(old @hints, result.hints) and @hints.is_settled_by(reply)
   claim terminates
@@ -138,6 +139,7 @@ pub fn Coordinator.receive(edit self, reply: Reply) -> Step {
 // replica for the record, so this can return messages too.
 pub fn Coordinator.time_out(edit self, request: RequestId) -> Step {
   claim result.request == request and @has_advanced(old self, [], result)
+  claim @makes_progress(old self, [], result)
   claim @loses_no_write(old self, [], result)
   claim @hints.adds_only(old @hints, result.hints)
   claim terminates
@@ -208,7 +210,8 @@ fn idle(request: RequestId) -> Step { Step { request, is_finished: true } }
 spec fn Coordinator.has_begun(self, earlier: Coordinator, step: Step) -> Bool {
   step.request == RequestId { session: earlier.session, number: earlier.next_number }
     and @next_number > earlier.next_number
-    and @pending.has(step.request)
+    and @pending.get(step.request) is some(begun)
+    and begun.progress().is_fresh()
     and step.outcome is none
     and not step.is_finished
     and @leaves_others(earlier, step.request)
@@ -233,6 +236,21 @@ spec fn Coordinator.has_advanced(self, earlier: Coordinator, replies: [Reply], s
   after =
     @pending.get(step.request) else return before.request().has_outcome or step.outcome is not none
   after.follows(before, replies, step)
+}
+
+// Whether the step's request only gives up on replicas that let it down, and only fails if it can't
+// do without them.
+spec fn Coordinator.makes_progress(
+  self,
+  earlier: Coordinator,
+  replies: [Reply],
+  step: Step,
+) -> Bool {
+  before = earlier.pending.get(step.request) else return true
+  before.progress().fails_fairly(replies, step)
+    and if @pending.get(step.request) is some(after) {
+      after.progress().gives_up_fairly(before.progress(), replies)
+    }
 }
 
 // Whether every hint is kept until its replica has the record, and each replica that the step's

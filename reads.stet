@@ -1,7 +1,9 @@
 // One read. It asks one replica for its record and the others for fingerprints, fetches the newest
 // record if that's elsewhere, and repairs stale replicas. It succeeds once enough of them hold that
 // record, and goes on repairing those that answer later.
+import ./clusters { Replica }
 import ./messages { Answer, Message, Reply }
+import ./progress { Progress, Standing }
 import ./records { Fingerprint, Record, is_older }
 import ./requests { Outcome, Request, Step, Verdict }
 
@@ -38,10 +40,13 @@ pub type Read {
 
 pub fn Read.start(take request: Request) -> (Read, Step) {
   proved require request.heard.size == 0
-  claim result.0.opens_with(result.1)
+  claim result.0.opens_with(result.1) and result.0.progress().is_fresh()
 
   var peers = List<Peer>(), messages = List<Message>()
   for at, replica in request.ballot.replicas() {
+    // Without this, the proof takes most of a minute to find.
+    invariant is_opening(messages, request, request.ballot.replicas()[..at])
+
     if not request.ballot.involves(replica) {
       peers.push(Peer { status: :absent })
     } else if messages.is_empty() {
@@ -59,6 +64,8 @@ pub fn Read.start(take request: Request) -> (Read, Step) {
 
 pub fn Read.receive(edit self, reply: Reply) -> Step {
   claim @follows(old self, [reply], result)
+  claim @progress().gives_up_fairly((old self).progress(), [reply])
+  claim (old self).progress().fails_fairly([reply], result)
 
   if @request.hear(reply) is some(at) {
     @peers[at] = @peers[at].after(reply.answer)
@@ -72,6 +79,8 @@ pub fn Read.receive(edit self, reply: Reply) -> Step {
 
 pub fn Read.time_out(edit self) -> Step {
   claim @follows(old self, [], result)
+  claim @progress().gives_up_fairly((old self).progress(), [])
+  claim (old self).progress().fails_fairly([], result)
 
   @peers = @peers.map(peer => peer.after(:failed))
   @next_step()
@@ -79,6 +88,13 @@ pub fn Read.time_out(edit self) -> Step {
 
 fn Read.next_step(edit self) -> Step {
   claim @follows(old self, [], result)
+  claim @peers.size == old @peers.size and every at, peer in @peers {
+    (peer.status is :absent) == ((old @peers)[at].status is :absent)
+  }
+
+  claim if result.outcome is some(outcome) and not outcome.is_success() {
+    @request.ballot.needs_more_than(@peers.map(peer => peer.status is not :absent))
+  }
 
   best = @best?.fingerprint
   has_newest = not @peers.any(peer => peer.is_ahead_of(best))
@@ -192,14 +208,32 @@ fn Peer.confirms(self, best: Fingerprint?) -> Bool {
   @report is some(report) and not is_older(best, report.first) and not is_older(report.newest, best)
 }
 
-// Whether the step just asks each replica in the level's zones, in order: the first for its record,
-// and the rest for their fingerprints.
 pub spec fn Read.opens_with(self, step: Step) -> Bool {
-  asked = @request.ballot.replicas().filter(replica => @request.ballot.level.reaches(replica.zone))
-  step.hints.size == 0 and step.messages.size == asked.size and every at, message in step.messages {
-    @request.labels(message)
+  step.hints.size == 0 and is_opening(step.messages, @request, @request.ballot.replicas())
+}
+
+// Whether the messages just ask each of these replicas that's in the level's zones, in order: the
+// first for its record, and the rest for their fingerprints.
+spec fn is_opening(messages: [Message], request: Request, replicas: [Replica]) -> Bool {
+  asked = replicas.filter(replica => request.ballot.level.reaches(replica.zone))
+  messages.size == asked.size and every at, message in messages {
+    request.labels(message)
       and message.to == asked[at].name
       and if at == 0 { message.ask is :send_record } else { message.ask is :send_fingerprint }
+  }
+}
+
+pub spec fn Read.progress(self) -> Progress {
+  Progress { request: @request, standings: @peers.map(peer => peer.standing()) }
+}
+
+spec fn Peer.standing(self) -> Standing {
+  match @status {
+    :awaiting_fingerprint => :owes_fingerprint
+    :awaiting_record => :owes_record
+    :awaiting_repair(sent) => :owes_repair(sent)
+    :idle => :answered
+    :absent => :absent
   }
 }
 

@@ -89,6 +89,12 @@ pub fn Request.conclude(
     outcome.verdict == old success and @is_met_by(outcome.confirmed)
   }
 
+  claim if result is some(outcome)
+      and not outcome.is_success()
+      and old success is not some(:failed(_)) {
+    @ballot.needs_more_than(possible)
+  }
+
   if @has_outcome { return none }
   verdict = if success is some(earned) and @ballot.is_met(confirmed) {
     earned

@@ -1,6 +1,7 @@
 // One write: it goes to every replica, and succeeds once enough of them hold it.
 import ./hints { Hint }
 import ./messages { Reply }
+import ./progress { Progress, Standing }
 import ./records { Fingerprint, Record, is_older }
 import ./requests { Outcome, Request, Step, Verdict }
 
@@ -27,7 +28,7 @@ pub type Write {
 pub fn Write.start(take request: Request, take record: Record) -> (Write, Step) {
   proved require request.heard.size == 0
   claim every at in 0..result.0.statuses.size { result.0.awaits(at) }
-  claim result.0.opens_with(result.1)
+  claim result.0.opens_with(result.1) and result.0.progress().is_fresh()
 
   messages = List.filled_by(request.size(), at => request.message(at, :store(record)))
   step = Step { request: request.id, messages }
@@ -38,6 +39,8 @@ pub fn Write.start(take request: Request, take record: Record) -> (Write, Step) 
 pub fn Write.receive(edit self, reply: Reply) -> Step {
   claim @follows(old self, [reply], result) and @accounts_for(old self, result)
   claim every hint in result.hints { (old self).may_leave(hint, [reply]) }
+  claim @progress().gives_up_fairly((old self).progress(), [reply])
+  claim (old self).progress().fails_fairly([reply], result)
 
   var hints = List<Hint>()
   if @request.hear(reply) is some(at) {
@@ -56,6 +59,8 @@ pub fn Write.receive(edit self, reply: Reply) -> Step {
 pub fn Write.time_out(edit self) -> Step {
   claim @follows(old self, [], result) and @accounts_for(old self, result)
   claim every hint in result.hints { (old self).may_leave(hint, []) }
+  claim @progress().gives_up_fairly((old self).progress(), [])
+  claim (old self).progress().fails_fairly([], result)
   claim result.is_finished
 
   var hints = List<Hint>()
@@ -81,6 +86,9 @@ fn Write.next_step(edit self, take hints: List<Hint>) -> Step {
   claim @follows(old self, [], result)
   claim @statuses == old @statuses and result.hints == old hints
   claim result.is_finished == not @statuses.has(:waiting)
+  claim if result.outcome is some(outcome) and not outcome.is_success() {
+    @request.ballot.needs_more_than(@statuses.map(status => status is not :missed))
+  }
 
   confirmed = @statuses.map(status => status is :confirmed)
   possible = @statuses.map(status => status is not :missed)
@@ -115,6 +123,16 @@ pub spec fn Write.follows(self, earlier: Write, replies: [Reply], step: Step) ->
     and if step.outcome is some(outcome) and outcome.is_success() {
       is_sound_write(outcome, @request, @request.heard, @record)
     }
+}
+
+pub spec fn Write.progress(self) -> Progress {
+  standings = @statuses.map(status => match status {
+    :waiting => Standing.owes_write(@record.fingerprint)
+    :confirmed => Standing.answered
+    :missed => Standing.absent
+  })
+
+  Progress { request: @request, standings }
 }
 
 pub spec fn Write.awaits(self, at: Int) -> Bool {
