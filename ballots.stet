@@ -14,6 +14,7 @@ pub type Ballot {
   claim every names: List<Text> {
     @level.is_met_by(names, @cluster) == every need in @needs { need.is_met_by(names, @cluster) }
   }
+  claim any replica in @cluster.replicas() { @level.reaches(replica.zone) }
   claim every replica in @cluster.replicas() {
     @level.reaches(replica.zone) == any need in @needs { need.covers(replica) }
   }

@@ -10,7 +10,7 @@ pub type Operation = reading(Read) | writing(Write)
 pub fn Operation.receive(edit self, reply: Reply) -> Step {
   claim @follows(old self, [reply], result)
   claim (old self).may_send(result, [reply])
-  claim @progress().gives_up_fairly((old self).progress(), [reply])
+  claim @progress().follows((old self).progress(), [reply], result)
   claim (old self).progress().fails_fairly([reply], result)
 
   match edit self {
@@ -22,7 +22,7 @@ pub fn Operation.receive(edit self, reply: Reply) -> Step {
 pub fn Operation.time_out(edit self) -> Step {
   claim @follows(old self, [], result)
   claim (old self).may_send(result, [])
-  claim @progress().gives_up_fairly((old self).progress(), [])
+  claim @progress().follows((old self).progress(), [], result)
   claim (old self).progress().fails_fairly([], result)
 
   match edit self {

@@ -1,6 +1,6 @@
 // Whom a request is waiting for, and whom it has given up on. These definitions are only for
 // claims. A step is given one reply or, if it's a timeout, none.
-import ./messages { Answer, Ask, Reply }
+import ./messages { Answer, Ask, Message, Reply }
 import ./records { Fingerprint, is_older }
 import ./requests { Request, Step }
 
@@ -13,18 +13,61 @@ pub spec type Standing =
   | answered
   | absent
 
-// A request, and the standing of each of its replicas, in the cluster's order.
-pub spec data Progress { request: Request, standings: [Standing] }
+pub spec data Progress {
+  request: Request,
+  // One for each of the request's replicas, in the cluster's order.
+  standings: [Standing],
+  // The request is sure to have finished after this many more timeouts.
+  timeouts_left: Int,
+}
 
-// Whether the request has given up on nobody in its level's zones.
-pub spec fn Progress.is_fresh(self) -> Bool {
-  every at, replica in @request.ballot.replicas() {
-    not (@request.ballot.level.reaches(replica.zone) and @standing(at) is :absent)
+// Whether the step begins the request. That has given up on nobody in its level's zones, and only
+// waits for what the step asks.
+pub spec fn Progress.begins_with(self, step: Step) -> Bool {
+  @is_waiting()
+    and @timeouts_left <= @request.ballot.replicas().size
+    and every at, replica in @request.ballot.replicas() {
+      not (@request.ballot.level.reaches(replica.zone) and @standing(at) is :absent)
+        and if @standing(at).is_awaited() { @is_asked_in(step.messages, at) }
+    }
+}
+
+// Whether the request came from `before` by this step. It goes on just while it's waiting for a
+// replica, and each timeout brings it nearer to its end.
+pub spec fn Progress.follows(self, before: Progress, replies: [Reply], step: Step) -> Bool {
+  @gives_up_fairly(before, replies)
+    and @waits_fairly(before, replies, step)
+    and step.is_finished == not @is_waiting()
+    and (step.is_finished or @timeouts_left <= before.timeouts_left - Int(replies.size == 0))
+}
+
+pub spec fn Progress.is_waiting(self) -> Bool {
+  @timeouts_left >= 1 and any standing in @standings { standing.is_awaited() }
+}
+
+// Whether each replica that's awaited has just been asked, or has yet to answer what it was asked
+// before. One that's absent isn't asked again.
+spec fn Progress.waits_fairly(self, before: Progress, replies: [Reply], step: Step) -> Bool {
+  every at in 0..@standings.size {
+    standing = @standing(at)
+    if standing.is_awaited() {
+      before.standing(at) is not :absent
+        and (@is_asked_in(step.messages, at)
+          or (standing == before.standing(at) and any reply in replies {
+            not (@is_from(at, reply) and standing.is_ended_by(reply.answer))
+          }))
+    }
+  }
+}
+
+pub spec fn Progress.is_asked_in(self, messages: [Message], at: Int) -> Bool {
+  @request.ballot.replicas().get(at) is some(replica) and any message in messages {
+    message.to == replica.name and @standing(at).is_due_to(message.ask)
   }
 }
 
 // Whether each replica that's absent now was absent already, or has let the request down.
-pub spec fn Progress.gives_up_fairly(self, before: Progress, replies: [Reply]) -> Bool {
+spec fn Progress.gives_up_fairly(self, before: Progress, replies: [Reply]) -> Bool {
   every at in 0..@standings.size { @standing(at) is not :absent or before.loses(at, replies) }
 }
 
@@ -64,6 +107,24 @@ pub spec fn Progress.is_from(self, at: Int, reply: Reply) -> Bool {
 }
 
 pub spec fn Standing.is_awaited(self) -> Bool { self is not (:answered | :absent) }
+
+pub spec fn Standing.is_due_to(self, ask: Ask) -> Bool {
+  match self {
+    :owes_write(sent) | :owes_repair(sent) => ask is :store(record) and record.fingerprint == sent
+    :owes_record => ask is :send_record
+    :owes_fingerprint => ask is :send_fingerprint
+    :answered | :absent => false
+  }
+}
+
+// Whether the answer is the one that's owed, or says that it won't come.
+pub spec fn Standing.is_ended_by(self, answer: Answer) -> Bool {
+  answer is :failed or match self {
+    :owes_repair(sent) => not is_older(answer.held(), sent)
+    :owes_record => answer is :record(_)
+    :owes_write(_) | :owes_fingerprint | :answered | :absent => true
+  }
+}
 
 // A replica refuses by failing, by not storing a write, or by having lost a record that it had
 // shown. An old answer to a repair isn't a refusal, since it may be a repeat.

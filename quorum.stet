@@ -211,7 +211,7 @@ spec fn Coordinator.has_begun(self, earlier: Coordinator, step: Step) -> Bool {
   step.request == RequestId { session: earlier.session, number: earlier.next_number }
     and @next_number > earlier.next_number
     and @pending.get(step.request) is some(begun)
-    and begun.progress().is_fresh()
+    and begun.progress().begins_with(step)
     and step.outcome is none
     and not step.is_finished
     and @leaves_others(earlier, step.request)
@@ -238,8 +238,8 @@ spec fn Coordinator.has_advanced(self, earlier: Coordinator, replies: [Reply], s
   after.follows(before, replies, step)
 }
 
-// Whether the step's request only gives up on replicas that let it down, and only fails if it can't
-// do without them.
+// Whether the step's request only waits for answers that it's owed, only gives up on replicas that
+// let it down, and only fails if it can't do without them.
 spec fn Coordinator.makes_progress(
   self,
   earlier: Coordinator,
@@ -249,7 +249,7 @@ spec fn Coordinator.makes_progress(
   before = earlier.pending.get(step.request) else return true
   before.progress().fails_fairly(replies, step)
     and if @pending.get(step.request) is some(after) {
-      after.progress().gives_up_fairly(before.progress(), replies)
+      after.progress().follows(before.progress(), replies, step)
     }
 }
 

@@ -40,12 +40,20 @@ pub type Read {
 
 pub fn Read.start(take request: Request) -> (Read, Step) {
   proved require request.heard.size == 0
-  claim result.0.opens_with(result.1) and result.0.progress().is_fresh()
+  claim result.0.opens_with(result.1) and result.0.progress().begins_with(result.1)
 
   var peers = List<Peer>(), messages = List<Message>()
   for at, replica in request.ballot.replicas() {
     // Without this, the proof takes most of a minute to find.
     invariant is_opening(messages, request, request.ballot.replicas()[..at])
+    invariant peers.size == at and every done, peer in peers {
+      name = request.ballot.replicas()[done].name
+      peer.report is none
+        and peer.is_awaited() == request.ballot.level.reaches(request.ballot.replicas()[done].zone)
+        and (peer.status is :absent or any message in messages {
+          message.to == name and peer.standing().is_due_to(message.ask)
+        })
+    }
 
     if not request.ballot.involves(replica) {
       peers.push(Peer { status: :absent })
@@ -64,7 +72,7 @@ pub fn Read.start(take request: Request) -> (Read, Step) {
 
 pub fn Read.receive(edit self, reply: Reply) -> Step {
   claim @follows(old self, [reply], result)
-  claim @progress().gives_up_fairly((old self).progress(), [reply])
+  claim @progress().follows((old self).progress(), [reply], result)
   claim (old self).progress().fails_fairly([reply], result)
 
   if @request.hear(reply) is some(at) {
@@ -74,20 +82,38 @@ pub fn Read.receive(edit self, reply: Reply) -> Step {
     }
   }
 
+  prove @present_count() <= (old self).present_count()
+  prove every at, peer in @peers {
+    if peer.is_awaited() {
+      peer.status == (old @peers)[at].status
+        and not ((old self).progress().is_from(at, reply)
+          and peer.standing().is_ended_by(reply.answer))
+    }
+  }
+
+  prove every at, peer in @peers {
+    peer.status is not :absent or (old self).progress().loses(at, [reply])
+  }
+
   @next_step()
 }
 
 pub fn Read.time_out(edit self) -> Step {
   claim @follows(old self, [], result)
-  claim @progress().gives_up_fairly((old self).progress(), [])
+  claim @progress().follows((old self).progress(), [], result)
   claim (old self).progress().fails_fairly([], result)
 
   @peers = @peers.map(peer => peer.after(:failed))
+  prove every peer in @peers { not peer.is_awaited() }
+  prove @present_count() + (old @peers).count(peer => peer.is_awaited())
+    == (old self).present_count()
   @next_step()
 }
 
 fn Read.next_step(edit self) -> Step {
   claim @follows(old self, [], result)
+  claim @has_asked(old self, result.messages) and @present_count() == (old self).present_count()
+  claim result.is_finished == not @peers.any(peer => peer.is_awaited())
   claim @peers.size == old @peers.size and every at, peer in @peers {
     (peer.status is :absent) == ((old @peers)[at].status is :absent)
   }
@@ -113,7 +139,7 @@ fn Read.next_step(edit self) -> Step {
 
 // Asks the replica with the newest fingerprint for its record, unless a record is on its way.
 fn Read.fetch(edit self) -> List<Message> {
-  claim @has_same_knowledge(old self)
+  claim @has_same_knowledge(old self) and @has_asked(old self, result)
   claim every message in result { is_sound_follow_up(message, @request, @request.heard) }
   claim if (old @peers).any(peer => peer.is_ahead_of(@best?.fingerprint)) {
     @peers.any(peer => peer.is_awaited())
@@ -148,7 +174,7 @@ fn Read.fetch(edit self) -> List<Message> {
 
 // Sends the best record to each idle replica that has reported only older ones.
 fn Read.repair(edit self) -> List<Message> {
-  claim @has_same_knowledge(old self)
+  claim @has_same_knowledge(old self) and @has_asked(old self, result)
   claim every message in result { is_sound_follow_up(message, @request, @request.heard) }
   claim if @best is some(best) {
     every peer in @peers { not peer.needs_repair(best.fingerprint) }
@@ -168,6 +194,12 @@ fn Read.repair(edit self) -> List<Message> {
 
 // An answer may be a repeat of an earlier one, so it only ends a wait if it's what was asked for.
 fn Peer.after(self, answer: Answer) -> Peer {
+  claim if result.is_awaited() {
+    result.status == @status and not @standing().is_ended_by(answer)
+  }
+
+  claim if @status is :absent { result.status is :absent }
+
   if answer is :failed {
     return if @is_awaited() { Peer { ..self, status: :absent } } else { self }
   }
@@ -224,7 +256,18 @@ spec fn is_opening(messages: [Message], request: Request, replicas: [Replica]) -
 }
 
 pub spec fn Read.progress(self) -> Progress {
-  Progress { request: @request, standings: @peers.map(peer => peer.standing()) }
+  // Each timeout costs the read a replica, unless it was waiting for none.
+  timeouts_left = @present_count() + Int(not @peers.any(peer => peer.is_awaited()))
+  Progress { request: @request, standings: @peers.map(peer => peer.standing()), timeouts_left }
+}
+
+spec fn Read.present_count(self) -> Int { @peers.count(peer => peer.status is not :absent) }
+
+// Whether each replica that stands differently than `earlier` does so because of these messages.
+spec fn Read.has_asked(self, earlier: Read, messages: [Message]) -> Bool {
+  @peers.size == earlier.peers.size and every at, peer in @peers {
+    peer.status == earlier.peers[at].status or @progress().is_asked_in(messages, at)
+  }
 }
 
 spec fn Peer.standing(self) -> Standing {

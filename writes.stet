@@ -28,7 +28,7 @@ pub type Write {
 pub fn Write.start(take request: Request, take record: Record) -> (Write, Step) {
   proved require request.heard.size == 0
   claim every at in 0..result.0.statuses.size { result.0.awaits(at) }
-  claim result.0.opens_with(result.1) and result.0.progress().is_fresh()
+  claim result.0.opens_with(result.1) and result.0.progress().begins_with(result.1)
 
   messages = List.filled_by(request.size(), at => request.message(at, :store(record)))
   step = Step { request: request.id, messages }
@@ -39,7 +39,7 @@ pub fn Write.start(take request: Request, take record: Record) -> (Write, Step) 
 pub fn Write.receive(edit self, reply: Reply) -> Step {
   claim @follows(old self, [reply], result) and @accounts_for(old self, result)
   claim every hint in result.hints { (old self).may_leave(hint, [reply]) }
-  claim @progress().gives_up_fairly((old self).progress(), [reply])
+  claim @progress().follows((old self).progress(), [reply], result)
   claim (old self).progress().fails_fairly([reply], result)
 
   var hints = List<Hint>()
@@ -59,7 +59,7 @@ pub fn Write.receive(edit self, reply: Reply) -> Step {
 pub fn Write.time_out(edit self) -> Step {
   claim @follows(old self, [], result) and @accounts_for(old self, result)
   claim every hint in result.hints { (old self).may_leave(hint, []) }
-  claim @progress().gives_up_fairly((old self).progress(), [])
+  claim @progress().follows((old self).progress(), [], result)
   claim (old self).progress().fails_fairly([], result)
   claim result.is_finished
 
@@ -132,7 +132,7 @@ pub spec fn Write.progress(self) -> Progress {
     :missed => Standing.absent
   })
 
-  Progress { request: @request, standings }
+  Progress { request: @request, standings, timeouts_left: 1 }
 }
 
 pub spec fn Write.awaits(self, at: Int) -> Bool {
