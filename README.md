@@ -91,6 +91,7 @@ demo/main.stet is a longer one, with two zones and a read repair.
 - The coordinator only makes a hint from a write's own key and record, for a replica that failed or timed out, and lists it in the step. `hints.all()` gives just the hints that are kept.
 - A delivery sends as many of a replica's hints as its limit allows, each once and as it's kept. Delivering them all to a `MemoryReplica` gives it every write that it missed, or a newer one, and leaves it no hints.
 - No request gets two outcomes, or finishes without one.
+- A read never sends the same message twice, so replies can't keep it going unless they keep bringing newer records.
 - A request only goes on while a replica owes it the answer to a message that it sent. A write finishes by its first timeout, and a read by as many timeouts as it has replicas.
 - A request only fails if every set of replicas that would meet its level includes an absent one. A replica is only absent if it owed the request an answer, and then timed out, failed, didn't store the write, or had lost the record that it had reported.
 - A record gives back the version and value that it was made with. Every message, reply, hint, record and fingerprint decodes to what was encoded.

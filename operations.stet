@@ -1,7 +1,7 @@
 // A read or a write that's under way.
 import ./messages { Reply }
 import ./progress { Progress }
-import ./reads { Read, is_sound_follow_up, is_sound_read }
+import ./reads { Read, are_unsent, is_sound_follow_up, is_sound_read }
 import ./requests { Outcome, Request, Step }
 import ./writes { Write, is_sound_write }
 
@@ -70,9 +70,11 @@ pub spec fn Operation.bears_out(self, outcome: Outcome, replies: [Reply]) -> Boo
 pub spec fn Operation.may_send(self, step: Step, replies: [Reply]) -> Bool {
   opaque
   match self {
-    :reading(reading) => step.hints.size == 0 and every message in step.messages {
-      is_sound_follow_up(message, reading.request, reading.request.heard + replies)
-    }
+    :reading(reading) => step.hints.size == 0
+      and are_unsent(step.messages, reading.sent)
+      and every message in step.messages {
+        is_sound_follow_up(message, reading.request, reading.request.heard + replies)
+      }
     :writing(write) => step.messages.size == 0
       and every hint in step.hints { write.may_leave(hint, replies) }
   }

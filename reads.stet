@@ -2,7 +2,7 @@
 // record if that's elsewhere, and repairs stale replicas. It succeeds once enough of them hold that
 // record, and goes on repairing those that answer later.
 import ./clusters { Replica }
-import ./messages { Answer, Message, Reply }
+import ./messages { Answer, Ask, Message, Reply }
 import ./progress { Progress, Standing }
 import ./records { Fingerprint, Record, is_older }
 import ./requests { Outcome, Request, Step, Verdict }
@@ -26,6 +26,8 @@ pub type Read {
   peers: List<Peer>,
   // The newest full record that it has been sent.
   best: Record? = none,
+  // Every message that it has sent.
+  pub readonly sent: ProofOnly<List<Message>>,
 } where peers.size == request.size()
   claim every at, peer in @peers {
     if peer.report is some(report) {
@@ -37,6 +39,12 @@ pub type Read {
     peer.status is :absent or @request.ballot.level.reaches(@request.ballot.replicas()[at].zone)
   }
   claim is_newest_sent(@best, @request, @request.heard)
+  claim every peer in @peers {
+    if peer.status is :awaiting_repair(_) {
+      peer.report is not none and not peer.is_ahead_of(@best?.fingerprint)
+    }
+  }
+  claim every message in @sent { @is_done_with(message) }
 
 pub fn Read.start(take request: Request) -> (Read, Step) {
   proved require request.heard.size == 0
@@ -67,7 +75,7 @@ pub fn Read.start(take request: Request) -> (Read, Step) {
   }
 
   step = Step { request: request.id, messages }
-  (Read { request, peers }, step)
+  (Read { request, peers, sent: proof_only(step.messages) }, step)
 }
 
 pub fn Read.receive(edit self, reply: Reply) -> Step {
@@ -125,6 +133,7 @@ fn Read.next_step(edit self) -> Step {
   best = @best?.fingerprint
   has_newest = not @peers.any(peer => peer.is_ahead_of(best))
   messages = if has_newest { @repair() } else { @fetch() }
+  @sent = proof_only(@sent + messages)
 
   confirmed = @peers.map(peer => peer.confirms(best))
   possible = @peers.map(peer => peer.status is not :absent or peer.confirms(best))
@@ -141,6 +150,7 @@ fn Read.next_step(edit self) -> Step {
 fn Read.fetch(edit self) -> List<Message> {
   claim @has_same_knowledge(old self) and @has_asked(old self, result)
   claim every message in result { is_sound_follow_up(message, @request, @request.heard) }
+  claim @sends_anew(old self, result)
   claim if (old @peers).any(peer => peer.is_ahead_of(@best?.fingerprint)) {
     @peers.any(peer => peer.is_awaited())
   }
@@ -176,6 +186,7 @@ fn Read.fetch(edit self) -> List<Message> {
 fn Read.repair(edit self) -> List<Message> {
   claim @has_same_knowledge(old self) and @has_asked(old self, result)
   claim every message in result { is_sound_follow_up(message, @request, @request.heard) }
+  claim @sends_anew(old self, result)
   claim if @best is some(best) {
     every peer in @peers { not peer.needs_repair(best.fingerprint) }
   }
@@ -183,7 +194,15 @@ fn Read.repair(edit self) -> List<Message> {
   record = @best else return []
   var messages = List<Message>()
   for at in 0..@peers.size {
+    invariant every later in at..@peers.size { @peers[later] == (old @peers)[later] }
+    invariant every message in messages {
+      any done in 0..at { message.to == @request.ballot.replicas()[done].name }
+    }
+
+    invariant are_unsent(messages, @sent)
+
     if @peers[at].needs_repair(record.fingerprint) {
+      prove not (old self).is_done_with(@request.message(at, :store(record)))
       @peers[at].status = :awaiting_repair(record.fingerprint)
       messages.push(@request.message(at, :store(record)))
     }
@@ -241,7 +260,9 @@ fn Peer.confirms(self, best: Fingerprint?) -> Bool {
 }
 
 pub spec fn Read.opens_with(self, step: Step) -> Bool {
-  step.hints.size == 0 and is_opening(step.messages, @request, @request.ballot.replicas())
+  step.hints.size == 0
+    and @sent == step.messages
+    and is_opening(step.messages, @request, @request.ballot.replicas())
 }
 
 // Whether the messages just ask each of these replicas that's in the level's zones, in order: the
@@ -285,6 +306,8 @@ pub spec fn Read.follows(self, earlier: Read, replies: [Reply], step: Step) -> B
   @request.continues(earlier.request, replies)
     and step.concludes_once(earlier.request, @request)
     and step.hints.size == 0
+    and @sent == earlier.sent + step.messages
+    and are_unsent(step.messages, earlier.sent)
     and (every message in step.messages { is_sound_follow_up(message, @request, @request.heard) })
     and if step.outcome is some(outcome) and outcome.is_success() {
       is_sound_read(outcome, @request, @request.heard)
@@ -350,10 +373,38 @@ spec fn Report.was_made_by(self, name: Text, request: Request) -> Bool {
     and not is_older(@newest, @first)
 }
 
+// Whether the messages are each for a different replica, and none has been sent before.
+pub spec fn are_unsent(messages: [Message], sent: [Message]) -> Bool {
+  every j, message in messages {
+    not sent.has(message) and every i in 0..j { messages[i].to != message.to }
+  }
+}
+
+// Whether the read is past sending this message.
+spec fn Read.is_done_with(self, message: Message) -> Bool {
+  every at, replica in @request.ballot.replicas() {
+    if replica.name == message.to { @peers[at].is_done_with(message.ask, @best?.fingerprint) }
+  }
+}
+
+spec fn Peer.is_done_with(self, ask: Ask, best: Fingerprint?) -> Bool {
+  @status is :absent or match ask {
+    :send_fingerprint => true
+    :send_record => @status is :awaiting_record or (@report is not none and not @is_ahead_of(best))
+    :store(record) => (@status is :awaiting_repair(sent) and not is_older(sent, record.fingerprint))
+      or (@report is some(report) and not is_older(report.newest, record.fingerprint))
+  }
+}
+
+spec fn Read.sends_anew(self, earlier: Read, messages: [Message]) -> Bool {
+  are_unsent(messages, earlier.sent) and every message in messages { @is_done_with(message) }
+}
+
 // Whether the read has only sent messages since `earlier`, and has learned nothing.
 spec fn Read.has_same_knowledge(self, earlier: Read) -> Bool {
   identical(@request, earlier.request)
     and @best == earlier.best
+    and @sent == earlier.sent
     and @peers.size == earlier.peers.size
     and every at, peer in @peers {
       peer.report == earlier.peers[at].report
