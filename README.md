@@ -91,6 +91,7 @@ demo/main.stet is a longer one, with two zones and a read repair.
 - The coordinator only makes a hint from a write's own key and record, for a replica that failed or timed out, and lists it in the step. `hints.all()` gives just the hints that are kept.
 - A delivery sends as many of a replica's hints as its limit allows, each once and as it's kept. Delivering them all to a `MemoryReplica` gives it every write that it missed, or a newer one, and leaves it no hints.
 - No request gets two outcomes, or finishes without one.
+- Even after its outcome, a read only finishes once each replica in its level's zones is absent, or has said that it holds the newest record that the read was sent, or a newer one.
 - A read never sends the same message twice, so replies can't keep it going unless they keep bringing newer records.
 - A request only goes on while a replica owes it the answer to a message that it sent. A write finishes by its first timeout, and a read by as many timeouts as it has replicas.
 - A request only fails if every set of replicas that would meet its level includes an absent one. A replica is only absent if it owed the request an answer, and then timed out, failed, didn't store the write, or had lost the record that it had reported.
@@ -100,4 +101,4 @@ demo/main.stet is a longer one, with two zones and a read repair.
 These take it that replies are truthful, that a replica never loses what it has confirmed, and that each coordinator has its own session. Two values with one version are told apart by 128 bits of SHA-256.
 
 ## What's only tested
-That replicas which agree cost a single request for the record; repair after the outcome; the shortfalls of a failure; that small deliveries of hints take turns; and the hashing of records. tests/network.tests checks every outcome against what the replicas really hold, while three coordinators overlap and restart on a network that loses, repeats and reorders messages.
+That replicas which agree cost a single request for the record; the shortfalls of a failure; that small deliveries of hints take turns; and the hashing of records. tests/network.tests checks every outcome against what the replicas really hold, while three coordinators overlap and restart on a network that loses, repeats and reorders messages.

@@ -12,6 +12,7 @@ pub fn Operation.receive(edit self, reply: Reply) -> Step {
   claim (old self).may_send(result, [reply])
   claim @progress().follows((old self).progress(), [reply], result)
   claim (old self).progress().fails_fairly([reply], result)
+  claim if result.is_finished { (old self).may_finish([reply]) }
 
   match edit self {
     :reading(reading) => reading.receive(reply)
@@ -24,6 +25,7 @@ pub fn Operation.time_out(edit self) -> Step {
   claim (old self).may_send(result, [])
   claim @progress().follows((old self).progress(), [], result)
   claim (old self).progress().fails_fairly([], result)
+  claim if result.is_finished { (old self).may_finish([]) }
 
   match edit self {
     :reading(reading) => reading.time_out()
@@ -78,4 +80,10 @@ pub spec fn Operation.may_send(self, step: Step, replies: [Reply]) -> Bool {
     :writing(write) => step.messages.size == 0
       and every hint in step.hints { write.may_leave(hint, replies) }
   }
+}
+
+// Whether a read has no repairs left to do, given these replies. A write leaves hints instead.
+pub spec fn Operation.may_finish(self, replies: [Reply]) -> Bool {
+  opaque
+  if self is :reading(reading) { reading.is_repaired_by(replies) }
 }

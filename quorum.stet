@@ -228,6 +228,7 @@ spec fn Coordinator.has_advanced(self, earlier: Coordinator, replies: [Reply], s
   if @pending.has(step.request) == step.is_finished { return false }
   before = earlier.pending.get(step.request) else return step == idle(step.request)
   if not before.may_send(step, replies) { return false }
+  if step.is_finished and not before.may_finish(replies) { return false }
   if step.outcome is some(outcome) {
     if before.request().has_outcome { return false }
     if outcome.is_success() and not before.bears_out(outcome, replies) { return false }

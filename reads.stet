@@ -82,6 +82,7 @@ pub fn Read.receive(edit self, reply: Reply) -> Step {
   claim @follows(old self, [reply], result)
   claim @progress().follows((old self).progress(), [reply], result)
   claim (old self).progress().fails_fairly([reply], result)
+  claim if result.is_finished { (old self).is_repaired_by([reply]) }
 
   if @request.hear(reply) is some(at) {
     @peers[at] = @peers[at].after(reply.answer)
@@ -110,6 +111,7 @@ pub fn Read.time_out(edit self) -> Step {
   claim @follows(old self, [], result)
   claim @progress().follows((old self).progress(), [], result)
   claim (old self).progress().fails_fairly([], result)
+  claim if result.is_finished { (old self).is_repaired_by([]) }
 
   @peers = @peers.map(peer => peer.after(:failed))
   prove every peer in @peers { not peer.is_awaited() }
@@ -122,6 +124,12 @@ fn Read.next_step(edit self) -> Step {
   claim @follows(old self, [], result)
   claim @has_asked(old self, result.messages) and @present_count() == (old self).present_count()
   claim result.is_finished == not @peers.any(peer => peer.is_awaited())
+  claim if result.is_finished {
+    every at, replica in @request.ballot.replicas() {
+      @peers[at].status is :absent or has_caught_up(replica.name, @request, @request.heard)
+    }
+  }
+
   claim @peers.size == old @peers.size and every at, peer in @peers {
     (peer.status is :absent) == ((old @peers)[at].status is :absent)
   }
@@ -371,6 +379,24 @@ spec fn Report.was_made_by(self, name: Text, request: Request) -> Bool {
   request.saw_at_most(request.heard, name, @first)
     and request.saw_at_least(request.heard, name, @newest)
     and not is_older(@newest, @first)
+}
+
+// Whether, given these further replies, each replica has either caught up or is absent.
+pub spec fn Read.is_repaired_by(self, replies: [Reply]) -> Bool {
+  every at, replica in @request.ballot.replicas() {
+    @progress().loses(at, replies)
+      or has_caught_up(replica.name, @request, @request.heard + replies)
+  }
+}
+
+// Whether the replica has said that it holds every record that the request was sent, or a newer
+// one.
+spec fn has_caught_up(name: Text, request: Request, heard: [Reply]) -> Bool {
+  every reply in heard {
+    if request.owns(reply) and reply.answer is :record(sent) {
+      request.saw_at_least(heard, name, sent?.fingerprint)
+    }
+  }
 }
 
 // Whether the messages are each for a different replica, and none has been sent before.
