@@ -84,7 +84,7 @@ demo/main.stet is a longer one, with two zones and a read repair.
 - Each of them is listed because of its own reply to that request and key, so a hint never counts. That reply showed it to hold the record that was written or read, or a newer one.
 - A write that succeeds is `:superseded` just if a replica has shown it a newer record, and names the newest that it was shown.
 - A read's record is the newest that its replicas had sent it, and each listed replica also reported holding nothing newer.
-- So a read is never older than a write or a read that succeeded before it began, if they have the same replicas and their levels overlap. That's proved for `:quorum` or `:each_quorum` with itself, `:local_quorum` with itself in one zone or with `:each_quorum`, `:all` with `:one`, `:quorum` or `:all`, and `:at_least` counts that add up to more than the cluster (proved.stet).
+- So a read is never older than a write or a read that succeeded before it began, if they have the same replicas and their levels overlap. Levels overlap if they need more replicas between them than the cluster has, or than one zone has (overlap.stet). These always do: `:all` with any level; `:quorum` or `:each_quorum` with either of them; `:local_quorum` with itself in one zone, or with `:each_quorum`; and `:at_least` counts that add up to more than the cluster.
 - A write sends its own key and record to every replica, once. A read asks just the replicas in its level's zones, the first for its record and the rest for fingerprints. After that it only asks for a record that's newer than any it has, and only repairs a replica that has shown an older record, with the newest that a replica has sent it.
 - `Response.to` only saves a record that's newer than the one held, and no message takes a `MemoryReplica` back to an older one.
 - When a write stops waiting for a replica, either it has confirmed, or there's a hint with that record or a newer one. The coordinator keeps that hint until a reply shows that the replica has caught up, unless you drop it. It forgets it as soon as one does.
@@ -101,4 +101,4 @@ demo/main.stet is a longer one, with two zones and a read repair.
 These take it that replies are truthful, that a replica never loses what it has confirmed, and that each coordinator has its own session. Two values with one version are told apart by 128 bits of SHA-256.
 
 ## What's only tested
-That replicas which agree cost a single request for the record; the shortfalls of a failure; that small deliveries of hints take turns; and the hashing of records. tests/network.tests checks every outcome against what the replicas really hold, while three coordinators overlap and restart on a network that loses, repeats and reorders messages.
+That replicas which agree cost a single request for the record; the shortfalls of a failure; that small deliveries of hints take turns; that no other levels overlap; and the hashing of records. tests/network.tests checks every outcome against what the replicas really hold, while three coordinators overlap and restart on a network that loses, repeats and reorders messages.

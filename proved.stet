@@ -1,10 +1,11 @@
 // Laws that span several calls, above all that a read never goes back in time. This file is only
 // here for its proofs, and the package's users can't import it.
 import bytes
-import ./clusters { Cluster, Replica }
+import ./clusters { Cluster }
 import ./hints { Hint }
-import ./levels { Level, named_in }
+import ./levels { Level }
 import ./messages { Message, Reply }
+import ./overlap { levels_overlap, order_is_ignored, voters_overlap }
 import ./quorum { Coordinator }
 import ./reads { is_sound_read }
 import ./records { Fingerprint, Record, is_older }
@@ -78,7 +79,7 @@ pub proof fn read_sees_earlier_write(
   require is_safely_after(later, write)
   claim outcome.verdict is :read(found) and not is_older(found?.fingerprint, record.fingerprint)
 
-  voters_overlap(write, written.confirmed, later, outcome.confirmed)
+  share_a_replica(write, written.confirmed, later, outcome.confirmed)
 }
 
 // A read is at least as new as a read that succeeded before it began.
@@ -95,14 +96,14 @@ pub proof fn read_sees_earlier_read(
     and second.verdict is :read(after)
     and not is_older(after?.fingerprint, before?.fingerprint)
 
-  voters_overlap(earlier, first.confirmed, later, second.confirmed)
+  share_a_replica(earlier, first.confirmed, later, second.confirmed)
 }
 
 // The two requests have the same replicas, in any order, and levels that overlap. No replica told
 // the later one of something older than it had told the earlier, since replicas only move forward.
 pub spec fn is_safely_after(later: Request, earlier: Request) -> Bool {
   is_permutation(later.ballot.replicas(), earlier.ballot.replicas())
-    and levels_overlap(earlier.ballot.level, later.ballot.level, earlier.ballot.replicas().size)
+    and levels_overlap(earlier.ballot.level, later.ballot.level, earlier.ballot.replicas())
     and every before in earlier.heard {
       every after in later.heard {
         if earlier.is_answered_by(before, before.from)
@@ -113,40 +114,12 @@ pub spec fn is_safely_after(later: Request, earlier: Request) -> Bool {
     }
 }
 
-pub spec fn levels_overlap(a: Level, b: Level, size: Int) -> Bool {
-  match (a, b) {
-    (:quorum, :quorum) | (:each_quorum, :each_quorum) => true
-    (:all, :one | :quorum | :all) | (:one | :quorum, :all) => true
-    (:each_quorum, :local_quorum(_)) | (:local_quorum(_), :each_quorum) => true
-    (:local_quorum(first), :local_quorum(second)) => first == second
-    (:at_least(first), :at_least(second)) => first + second > size
-    else => false
-  }
-}
-
-proof fn voters_overlap(a: Request, a_names: [Text], b: Request, b_names: [Text]) {
+proof fn share_a_replica(a: Request, a_names: [Text], b: Request, b_names: [Text]) {
   require a.is_met_by(a_names) and b.is_met_by(b_names)
   require is_permutation(b.ballot.replicas(), a.ballot.replicas())
-  require levels_overlap(a.ballot.level, b.ballot.level, a.ballot.replicas().size)
+  require levels_overlap(a.ballot.level, b.ballot.level, a.ballot.replicas())
   claim any name in a_names { b_names.has(name) }
 
-  replicas = a.ballot.replicas()
-  zone = match (a.ballot.level, b.ballot.level) {
-    (:local_quorum(local), _) | (_, :local_quorum(local)) => local
-    else => replicas[0].zone
-  }
-
-  counts_overlap(
-    replicas,
-    replica => a_names.has(replica.name),
-    replica => b_names.has(replica.name),
-  )
-  zone_counts_overlap(replicas, zone, a_names, b_names)
-}
-
-proof fn zone_counts_overlap(replicas: [Replica], zone: Text, a: [Text], b: [Text]) {
-  claim if named_in(zone, a, replicas) + named_in(zone, b, replicas)
-      > replicas.count(replica => replica.zone == zone) {
-    any replica in replicas { a.has(replica.name) and b.has(replica.name) }
-  }
+  order_is_ignored(b.ballot.level, b_names, b.ballot.cluster, a.ballot.cluster)
+  voters_overlap(a.ballot.level, a_names, b.ballot.level, b_names, a.ballot.cluster)
 }
