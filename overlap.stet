@@ -73,6 +73,8 @@ pub proof fn voters_overlap(
   replicas = cluster.replicas()
   needs_its_fewest(a, a_names, cluster)
   needs_its_fewest(b, b_names, cluster)
+
+  // Either they're too many for the cluster, or they're too many for a zone.
   counts_overlap(
     replicas,
     replica => a_names.has(replica.name),
@@ -116,10 +118,6 @@ proof fn needs_somebody(level: Level, cluster: Cluster) {
   replicas = cluster.replicas()
   zone = if level is :per_zone(counts) { counts[0].0 } else { replicas[0].zone }
   prove any replica in replicas { replica.zone == zone }
-  prove zones_of(replicas).has(zone)
-  prove every other in zones_of(replicas) { fewest_in(other, level, replicas) >= 0 }
-  prove zones_of(replicas).sum(other => fewest_in(other, level, replicas))
-    >= fewest_in(zone, level, replicas)
 }
 
 proof fn majorities_add_up(zones: [Text], replicas: [Replica]) {
