@@ -226,7 +226,12 @@ spec fn Coordinator.has_advanced(self, earlier: Coordinator, replies: [Reply], s
   }
 
   if @pending.has(step.request) == step.is_finished { return false }
-  before = earlier.pending.get(step.request) else return step == idle(step.request)
+  before = earlier.pending.get(step.request)
+    else return step.outcome is none
+      and step.is_finished
+      and step.messages.size == 0
+      and step.hints.size == 0
+
   if not before.may_send(step, replies) { return false }
   if step.is_finished and not before.may_finish(replies) { return false }
   if step.outcome is some(outcome) {

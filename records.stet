@@ -74,6 +74,13 @@ pub fn is_older(a: Fingerprint?, b: Fingerprint?) -> Bool {
     result == (first.version < second.version)
   }
 
+  claim if a is some(first)
+      and b is some(second)
+      and first.version == second.version
+      and first.is_deletion != second.is_deletion {
+    result == second.is_deletion
+  }
+
   claim if a is none or b is none { result == (b is not none) }
 
   second = b else return false
