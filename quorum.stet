@@ -156,8 +156,11 @@ pub fn Coordinator.time_out(edit self, request: RequestId) -> Step {
 pub fn Coordinator.deliver_hints(edit self, replica: Str, limit: Size) -> List<Message> {
   claim @hints.keeps(old @hints, []) and identical(@pending, old @pending)
   claim @hints.adds_only(old @hints, []) and (old @hints).is_batch(result, replica, limit)
-  claim every message in result {
-    message.request.session == @session and not @pending.has(message.request)
+
+  // No request shares a delivery's id, so a reply to a hint can't count toward one.
+  claim @next_number > old @next_number and every message in result {
+    message.request == RequestId { session: @session, number: old @next_number }
+      and not @pending.has(message.request)
   }
 
   claim terminates
