@@ -79,26 +79,43 @@ demo/main.stet is a longer one, with two zones and a read repair.
 - `Message`, `Reply`, `Hint`, `Record` and `Fingerprint` work with `bytes.encode` and `bytes.try_decode`. Their bytes stay the same from one release to the next: saved/ records their types, and tests/layout.tests has samples.
 
 ## What's proved
-- A level is refused just when it asks for nobody, overall or in a zone that it names, or for more replicas than there are. A refusal changes nothing.
+**Success**
 - A request only succeeds if the replicas that it lists are distinct, are in its cluster, and are as many as its level needs in each zone that it names.
 - Each of them is listed because of its own reply to that request and key, so a hint never counts. That reply showed it to hold the record that was written or read, or a newer one.
 - A write that succeeds is `:superseded` just if a replica has shown it a newer record, and names the newest that it was shown.
 - A read's record is the newest that its replicas had sent it, and each listed replica also reported holding nothing newer.
-- So a read is never older than a write or a read that succeeded before it began, if they have the same replicas and their levels overlap. Levels overlap if they need more replicas between them than the cluster has, or than one zone has (overlap.stet). These always do: `:all` with any level; `:quorum` or `:each_quorum` with either of them; `:local_quorum` with itself in one zone, or with `:each_quorum`; and `:at_least` counts that add up to more than the cluster.
-- A write sends its own key and record to every replica, once. A read asks just the replicas in its level's zones, the first for its record and the rest for fingerprints. After that it only asks for a record that's newer than any it has, and only repairs a replica that has shown an older record, with the newest that a replica has sent it.
-- `Response.to` only saves a record that's newer than the one held, and no message takes a `MemoryReplica` back to an older one.
-- When a write stops waiting for a replica, either it has confirmed, or there's a hint with that record or a newer one. The coordinator keeps that hint until a reply shows that the replica has caught up, unless you drop it. It forgets it as soon as one does.
-- The coordinator only makes a hint from a write's own key and record, for a replica that failed or timed out, and lists it in the step. `hints.all()` gives just the hints that are kept.
-- A delivery sends as many of a replica's hints as its limit allows, each once and as it's kept. Delivering them all to a `MemoryReplica` gives it every write that it missed, or a newer one, and leaves it no hints.
-- No request gets two outcomes, or finishes without one.
-- Even after its outcome, a read only finishes once each replica in its level's zones is absent, or has said that it holds the newest record that the read was sent, or a newer one.
-- A read never sends the same message twice, so replies can't keep it going unless they keep bringing newer records.
-- A request only goes on while a replica owes it the answer to a message that it sent. A write finishes by its first timeout, and a read by as many timeouts as it has replicas.
-- A request only fails if every set of replicas that would meet its level includes an absent one. A replica is only absent if it owed the request an answer, and then timed out, failed, didn't store the write, or had lost the record that it had reported.
-- A record gives back the version and value that it was made with. Every message, reply, hint, record and fingerprint decodes to what was encoded.
-- `write`, `read`, `receive`, `time_out` and `deliver_hints` always return, whatever they're given. The one exception is the `panic` that `stet add` mentions, which stops a coordinator that has used all 2^63 of its request ids.
+- So a read is never older than a write or a read of that key that succeeded before it began, if they have the same replicas and their levels overlap. Levels overlap if they need more replicas between them than the cluster has, or than one zone has (overlap.stet). These always do:
+  - `:all` with any level
+  - `:quorum` or `:each_quorum` with either of them
+  - `:local_quorum` with itself in one zone, or with `:each_quorum`
+  - `:at_least` counts that add up to more than the cluster
 
-These take it that replies are truthful, that a replica never loses what it has confirmed, and that each coordinator has its own session. Two values with one version are told apart by 128 bits of SHA-256.
+**Failing and finishing**
+- A level is refused just when it asks for nobody, overall or in a zone that it names, or for more replicas than there are. A refusal changes nothing.
+- A request only fails if every set of replicas that would meet its level includes an absent one. A replica is only absent if it owed the request an answer, and then timed out, failed, didn't store the write, or had lost the record that it had reported.
+- No request gets two outcomes, or finishes without one.
+- A request only goes on while a replica owes it the answer to a message that it sent. A write finishes by its first timeout, and a read by as many timeouts as it has replicas. A read never sends the same message twice, so replies can't keep restarting its timer unless they keep bringing newer records.
+- `write`, `read`, `receive`, `time_out` and `deliver_hints` never loop forever or panic, given enough memory. The one exception is the `panic` that `stet add` mentions, which stops a coordinator that has used all 2^63 of its request ids.
+
+**Messages and repairs**
+- A write sends its own key and record to every replica, once.
+- A read asks just the replicas in its level's zones, the first for its record and the rest for fingerprints. After that it only asks for a record that's newer than any it has, and only repairs a replica that has shown an older record, with the newest that a replica has sent it.
+- Even after its outcome, a read only finishes once each of those replicas is absent, or has said that it holds the newest record that the read was sent, or a newer one.
+- `Response.to` saves a record just if it's newer than the one held, and no message takes a `MemoryReplica` back to an older one.
+- A record gives back the version and value that it was made with. Every message, reply, hint, record and fingerprint decodes to what was encoded.
+
+**Hints**
+- When a write stops waiting for a replica, either it has confirmed, or there's a hint with that record or a newer one. The coordinator keeps that hint until a reply shows that the replica has caught up, and no longer, unless you drop it.
+- The coordinator only makes a hint from a write's own key and record, for a replica that timed out or answered without that record, and lists it in the step. `hints.all()` gives just the hints that are kept.
+- A delivery sends a replica's hints as they're kept, each once, up to its limit. Delivering them all to a `MemoryReplica` gives it every write that it missed, or a newer one, and leaves it no hints.
+
+**Where the proofs stop.** They take it that replies are truthful, that a replica never loses what it has confirmed, that each coordinator has its own session, and that you call `time_out` when a timer fires. They don't cover your network, your storage or the saving of hints. Two values with one version are told apart by 128 bits of SHA-256.
 
 ## What's only tested
-That replicas which agree cost a single request for the record; the shortfalls of a failure; that small deliveries of hints take turns; that no other levels overlap; and the hashing of records. tests/network.tests checks every outcome against what the replicas really hold, while three coordinators overlap and restart on a network that loses, repeats and reorders messages.
+- That an outcome comes as soon as it can, and which shortfalls a failure lists.
+- That replicas which agree cost a single request for the record.
+- That `hints.count` is exact, that a small delivery fills its limit, and that small deliveries take turns.
+- That no other levels overlap, by trying every split of some small clusters.
+- That a fingerprint holds its value's SHA-256, and that the encoded bytes haven't changed. Every build also checks the encoded types against saved/.
+
+tests/network.tests checks every outcome against what the replicas really hold, while three coordinators overlap and restart on a network that loses, repeats and reorders messages.
