@@ -3,6 +3,8 @@ import ./helpers { Bench }
 
 fn Bench.hint_for(self, name: Str) -> Record? { @coordinator.hints.get(name, "k") }
 
+fn hint_of(key: [u8]) -> Hint { Hint { to: "a1", key: copy key, record: Record(1, "x") } }
+
 fn Bench.miss(edit self, record: Record) {
   _ = @write(record, :one)
   _ = @refuse("a1")
@@ -86,6 +88,24 @@ test "dropping one replica's hints leaves the others" {
   bench.coordinator.hints.drop("a1")
   expect bench.coordinator.hints.count("a1") == 0 and bench.coordinator.hints.count("a2") == 1
   expect bench.coordinator.deliver_hints("a1", 10).is_empty()
+}
+
+test "a hint is delivered even if new ones, which are refused, come as fast as the deliveries" {
+  var coordinator = Coordinator(1), replica = MemoryReplica()
+  for key in ["first", "refused", "last"] { coordinator.hints.add(hint_of(key)) }
+
+  for round in 0..100 {
+    for message in coordinator.deliver_hints("a1", limit: 1) {
+      is_refused = message.key.starts_with("refused")
+      _ = coordinator.receive(
+        if is_refused { message.reply(:failed) } else { replica.handle(message) }
+      )
+    }
+
+    coordinator.hints.add(hint_of("refused {round}"))
+  }
+
+  expect replica.get("first") is not none and replica.get("last") is not none
 }
 
 type BatchSize = Int where 1 <= it <= 5
