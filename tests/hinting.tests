@@ -1,4 +1,5 @@
-import quorum { Coordinator, Hint, MemoryReplica, Record }
+import quorum { Coordinator, Hint, MemoryReplica, Message, Record }
+import random
 import ./helpers { Bench }
 
 fn Bench.hint_for(self, name: Str) -> Record? { @coordinator.hints.get(name, "k") }
@@ -132,5 +133,55 @@ test "hints that are always refused don't hold up the rest" (
   for key in 0..12 {
     expect (coordinator.hints.get("a1", [u8(key)]) is not none) == refused[key]
     expect (replica.get([u8(key)]) is none) == refused[key]
+  }
+}
+
+// How long a hint has waited since it was added or last sent. It may have to wait out one round of
+// the hints that there were then, and one more of those that there were by the end of that.
+data Wait { first_round: Int, second_round: Int = 0, passed_over: Int = 0 }
+
+fn Wait.pass_over(edit self, count: Int) {
+  if @passed_over <= @first_round { @second_round = max(@second_round, count) }
+  @passed_over += 1
+  expect @passed_over < @first_round + @second_round
+}
+
+type Arrivals = Int where 0 <= it <= 8
+
+test "every hint gets its turn, however the others come, go or are refused" (
+  seed: Int,
+  limit: BatchSize,
+  arrivals: Arrivals,
+) {
+  var rng = random.new(seed), coordinator = Coordinator(1), replica = MemoryReplica()
+  var waits = Map<List<u8>, Wait>(), in_flight = List<Message>()
+  refusal_rate = rng.float()
+  for _ in 0..40 {
+    for _ in 0..rng.below(arrivals + 1) {
+      hint = hint_of([u8(rng.below(256))])
+      coordinator.hints.add(hint)
+      _ = waits.get_or_insert(hint.key, Wait { first_round: coordinator.hints.count("a1") })
+    }
+
+    for message in coordinator.deliver_hints("a1", limit) {
+      count = coordinator.hints.count("a1")
+      waits[message.key] = Wait { first_round: count }
+      for key in waits.keys() {
+        if key != message.key { waits[key].pass_over(count) }
+      }
+
+      in_flight.push(message)
+    }
+
+    // Replies come late and in any order, so hints are cleared from all over the backlog.
+    while not in_flight.is_empty() and rng.chance(0.8) {
+      message = in_flight.swap_remove(rng.below(in_flight.size))
+      if rng.chance(refusal_rate) {
+        _ = coordinator.receive(message.reply(:failed))
+      } else {
+        _ = coordinator.receive(replica.handle(message))
+        waits.swap_remove(message.key)
+      }
+    }
   }
 }
