@@ -22,5 +22,5 @@
 - A write that's under way when its coordinator stops leaves no hints for the replicas that it was still waiting for.
 - Once a read has given up on a replica, it sends it nothing more, though a late answer from it can still count.
 - Any reply that shows a replica to be up to date clears its hint for that key, even if the request has ended.
-- Each delivery of hints carries on from the last, so one that's always refused doesn't hold up the rest.
+- Deliveries go round a replica's hints, each carrying on from the last. A hint is sent in the round that's under way or the next, however many others are refused or arrive. Their order within a round isn't fixed.
 - `:superseded` is a success. It's only reported if a replica showed the newer record before the outcome.

@@ -114,7 +114,7 @@ demo/main.stet is a longer one, with two zones and a read repair.
 ## What's only tested
 - That an outcome comes as soon as it can, and which shortfalls a failure lists.
 - That replicas which agree cost a single request for the record.
-- That `hints.count` is exact, that a small delivery fills its limit, and that small deliveries take turns.
+- That `hints.count` is exact, that a small delivery fills its limit, and that every hint gets its turn while others come, go and are refused.
 - That no other levels overlap, by trying every split of some small clusters.
 - That a fingerprint holds its value's SHA-256, and that the encoded bytes haven't changed. Every build also checks the encoded types against saved/.
 

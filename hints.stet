@@ -5,8 +5,12 @@ import ./records { Fingerprint, Record, is_older }
 
 pub data Hint is Bytes { to: Text, key: List<u8>, record: Record }
 
-// The next delivery starts at `cursor`, so a hint that's always refused can't hold up the others.
-type Backlog { records: Map<List<u8>, Record> = Map(), cursor: Size = 0 }
+// Deliveries go in rounds, so a hint that's always refused can't hold up the others. The first
+// `due` records are still to be sent in this round. It works from the back to the front, because
+// the map only changes at its back: a new hint goes there, and a removal fills its gap from there.
+// So nothing can make a round longer, or move a hint out of it.
+type Backlog { records: Map<List<u8>, Record> = Map(), due: Size = 0 }
+  claim @due <= @records.size
 
 // Holds the newest missed record for each replica and key.
 pub type Hints { backlogs: Map<Text, Backlog> = Map() }
@@ -68,6 +72,7 @@ internal fn Hints.settle(edit self, reply: Reply) {
   hinted = backlog.records.get(reply.key) else return
   if is_older(reply.answer.held(), hinted.fingerprint) { return }
 
+  backlog.due = min(backlog.due, backlog.records.size - 1)
   backlog.records.swap_remove(reply.key)
   if backlog.records.is_empty() { @backlogs.swap_remove(reply.from) }
 }
@@ -80,25 +85,24 @@ internal fn Hints.next_batch(edit self, request: RequestId, to: Str, limit: Size
 
   edit backlog = @backlogs.get(to) else return []
   var messages = List<Message>()
-  spec size = backlog.records.size
-  spec start = if backlog.cursor < size { backlog.cursor } else { 0 }
-  for sent in 0..min(limit, backlog.records.size) {
+  size = backlog.records.size
+  spec start = backlog.due
+  for sent in 0..min(limit, size) {
     invariant messages.size == sent
-    invariant sent == size
-      or (if backlog.cursor < size { backlog.cursor } else { 0 }) == wrapped(start + sent, size)
+    invariant backlog.due == wrapped(start - sent, size)
     invariant every i, message in messages {
-      message.key == backlog.records.key_at(wrapped(start + i, size))
+      message.key == backlog.records.key_at(wrapped(start - 1 - i, size))
     }
 
-    at = if backlog.cursor < backlog.records.size { backlog.cursor } else { 0 }
-    ask: Ask = :store(backlog.records.value_at(at))
-    messages.push(Message { request, to, key: backlog.records.key_at(at), ask })
-    backlog.cursor = at + 1
+    if backlog.due == 0 { backlog.due = size }
+    backlog.due -= 1
+    ask: Ask = :store(backlog.records.value_at(backlog.due))
+    messages.push(Message { request, to, key: backlog.records.key_at(backlog.due), ask })
   }
 
   prove if limit >= size {
     every at in 0..size {
-      messages[wrapped(at + size - start, size)].key == backlog.records.key_at(at)
+      messages[wrapped(start - 1 - at, size)].key == backlog.records.key_at(at)
     }
   }
 
@@ -106,7 +110,7 @@ internal fn Hints.next_batch(edit self, request: RequestId, to: Str, limit: Size
 }
 
 spec fn wrapped(at: Int, size: Int) -> Int {
-  if at < size { at } else { at - size }
+  if at < 0 { at + size } else { at }
 }
 
 // Whether there's a hint that would bring the replica up to this record, or past it.
