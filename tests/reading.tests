@@ -137,6 +137,16 @@ test "a holder of a newer version that drops out doesn't vouch for an older one"
   expect bench.time_out(request).outcome?.is_success() == false
 }
 
+test "a read doesn't fail while a replica that dropped out can still vouch for the record" {
+  var bench = holding([1, 1, 1])
+  request = bench.read(:quorum).request
+  for name in ["a2", "a3"] { _ = bench.deliver(name) }
+  expect asks(bench.refuse("a1")) == [("a2", :send_record)]
+  step = if each(true, false) { bench.refuse("a2") } else { bench.time_out(request) }
+  expect asks(step) == [("a3", :send_record)] and step.outcome is none
+  expect bench.deliver("a3").outcome == found(version(1), ["a2", "a3"])
+}
+
 test "a replica that has lost the record that it reported isn't asked again" {
   var bench = holding([1, 2, 1])
   _ = bench.read(:quorum)
