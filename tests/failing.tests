@@ -1,0 +1,81 @@
+// Follows a read to its end while replicas drop out at any point, and holds its failure against all
+// that they told it, before and after. No reply is late, since one of those can undo any failure.
+import quorum { Level, Need, Outcome, Record, Reply }
+import random
+import ./helpers { Bench }
+
+const names: List<Text> = ["a1", "b1", "a2", "b2", "a3"]
+
+const levels: List<Level> = [:one, :quorum, :all, :local_quorum("a"), :each_quorum]
+
+fn version_in(reply: Reply) -> Int { reply.answer.held()?.version else 0 }
+
+// The replicas that have shown both nothing newer and nothing older than the newest record sent.
+fn vouchers(answers: [Reply]) -> List<Text> {
+  newest = answers.filter(reply => reply.answer is :record(_)).map(version_in).max() else 0
+  names.filter(name => {
+    versions = answers.filter(reply => reply.from == name).map(version_in)
+    versions.any(version => version <= newest) and versions.any(version => version >= newest)
+  })
+}
+
+fn count_for(need: Need, replicas: [Text]) -> Int {
+  replicas.count(name => name.starts_with(need.zone else ""))
+}
+
+fn check_failing_read(edit rng: random.Rng, level: Level) {
+  var bench = Bench(names.join(" "))
+  for name in names {
+    if rng.chance(0.9) { bench.plant(name, Record(1 + rng.below(2), "x")) }
+  }
+
+  var step = bench.read(level), outcome: Outcome? = none
+  var answers = List<Reply>(), never_answered = List<Text>()
+  while not step.is_finished {
+    asked = bench.in_flight.map(message => message.to)
+    name = asked[rng.below(asked.size)]
+    var lost = List<Text>()
+    match rng.below(10) {
+      0 => {
+        lost = asked
+        bench.in_flight.clear()
+        step = bench.time_out(step.request)
+      }
+      1..=2 => {
+        lost = [name]
+        step = bench.refuse(name)
+      }
+      else => {
+        if rng.chance(0.1) { bench.plant(name, Record(3, "x")) }
+        reply = bench.reply_of(name)
+        answers.push(reply)
+        step = bench.receive(reply)
+      }
+    }
+
+    if step.outcome is some(given) {
+      outcome = given
+      expect given.confirmed.all(confirmer => vouchers(answers).has(confirmer))
+    }
+
+    // A failure doesn't come too soon: no shortfall is made up for afterward.
+    if outcome?.verdict is :failed(shortfalls) {
+      expect not shortfalls.is_empty()
+      for short in shortfalls {
+        expect count_for(short.need, vouchers(answers)) <= short.available < short.need.count
+      }
+    }
+
+    // Nor is it put off once too many replicas have dropped out without a word.
+    never_answered.extend(lost.filter(gone => not answers.any(reply => reply.from == gone)))
+    rest = names.filter(other => not never_answered.has(other))
+    if level.needs(bench.cluster).any(need => count_for(need, rest) < need.count) {
+      expect outcome?.is_success() == false
+    }
+  }
+}
+
+test "a read only fails once its level can't be met, whenever its replicas drop out" (seed: Int) {
+  var rng = random.new(seed)
+  for level in levels { check_failing_read(edit rng, level) }
+}
