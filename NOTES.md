@@ -20,7 +20,7 @@
 - A write that fails still leaves hints for the replicas that missed it.
 - A repair that's missed leaves no hint. The next read tries again.
 - A write that's under way when its coordinator stops leaves no hints for the replicas that it was still waiting for.
-- Once a read has given up on a replica, it sends it nothing more, though a late answer from it can still count.
+- Once a read has given up on a replica, it sends it nothing more. What it had said still counts, as does a late answer, so the read doesn't fail while another replica may yet send the record that it reported.
 - Any reply that shows a replica to be up to date clears its hint for that key, even if the request has ended.
 - Deliveries go round a replica's hints, each carrying on from the last. A hint is sent in the round that's under way or the next, however many others are refused or arrive. Their order within a round isn't fixed.
 - `:superseded` is a success. It's only reported if a replica showed the newer record before the outcome.

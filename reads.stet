@@ -144,7 +144,8 @@ fn Read.next_step(edit self) -> Step {
   @sent = proof_only(@sent + messages)
 
   confirmed = @peers.map(peer => peer.confirms(best))
-  possible = @peers.map(peer => peer.status is not :absent or peer.confirms(best))
+  may_get_newer = @peers.any(peer => peer.status is :awaiting_fingerprint | :awaiting_record)
+  possible = @peers.map(peer => peer.could_confirm(best, may_get_newer))
   success: Verdict? = if has_newest { Verdict.read(@best) } else { none }
   Step {
     request: @request.id,
@@ -265,6 +266,14 @@ fn Peer.needs_repair(self, best: Fingerprint) -> Bool {
 // missing this record.
 fn Peer.confirms(self, best: Fingerprint?) -> Bool {
   @report is some(report) and not is_older(best, report.first) and not is_older(report.newest, best)
+}
+
+// What a replica said before it dropped out still counts. If it had reported a newer record than
+// `best`, it will confirm that one should another replica send it.
+fn Peer.could_confirm(self, best: Fingerprint?, may_get_newer: Bool) -> Bool {
+  @status is not :absent
+    or @confirms(best)
+    or (may_get_newer and @report is some(report) and is_older(best, report.first))
 }
 
 pub spec fn Read.opens_with(self, step: Step) -> Bool {
