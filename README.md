@@ -60,8 +60,8 @@ demo/main.stet is a longer one, with two zones and a read repair.
 | In a step | What you do |
 |-|-|
 | `messages` | Send them, and if there are any, start the request's timer again. When it fires, call `time_out`. If you know that a replica is down, pass `message.reply(:failed)` to `receive` instead of waiting. |
-| `outcome` | Answer your client. It comes once, as soon as the level is met or can't be. |
-| `hints` | Save them, if hints should survive a restart, and restore them with `coordinator.hints.add`. `hints.all()` gives those that are still needed. |
+| `outcome` | Answer your client. It comes once, as soon as the level is met or can't be. A read also waits for the newest record that it has heard of. |
+| `hints` | Save them, if hints should survive a restart, and restore them with `coordinator.hints.add`. `hints.all()` gives those that are still needed. An older hint can be listed after a newer one, so only overwrite a saved one if `record.replaces` says so. |
 | `is_finished` | Stop the timer. Until then keep going, even after the outcome, since that's when slow replicas get their repairs and hints. |
 
 | Level | Who has to confirm |
@@ -73,10 +73,10 @@ demo/main.stet is a longer one, with two zones and a read repair.
 | `:per_zone([("a", 2), ("b", 1)])` | That many in each of those zones |
 
 - **A write** goes to every replica. Keys and values are bytes. You choose the version, such as a timestamp, and the greatest wins. To delete, write `Record.deletion(version)`. A write that fails isn't undone, and may still be read later.
-- **A read** asks the replicas in its level's zones: the first for its record, and the rest for fingerprints. So list the nearest first. Each request takes its own cluster, so different keys can live on different replicas.
-- **Hints** are kept in memory, one for each replica and key, and have no limit. Watch `hints.count(name)`, and call `hints.drop(name)` if a replica is gone for good.
+- **A read** asks the replicas in its level's zones: the first for its record, and the rest for fingerprints. So list the nearest first, unless it's down: a first replica that's silent costs the read a timeout. Each request takes its own cluster, so different keys can live on different replicas.
+- **Hints** are kept in memory, one for each replica and key, and have no limit. Watch `hints.count(name)`, and call `hints.drop(name)` if a replica is gone for good. A write makes its hints when it gives up on a replica, so before you stop a coordinator, call `time_out` on each of `unfinished()` and save theirs.
 - **A replica with its own storage** calls `Response.to(message.ask, held)`, stores `save` durably if there is one, and then sends `message.reply(answer)`. It has to keep deletions, and to do those steps for one key at a time.
-- `Message`, `Reply`, `Hint`, `Record` and `Fingerprint` work with `bytes.encode` and `bytes.try_decode`. Their bytes stay the same from one release to the next: saved/ records their types, and tests/layout.tests has samples.
+- `Message`, `Reply`, `Hint`, `Record` and `Fingerprint` work with `bytes.encode` and `bytes.try_decode`. Their bytes stay the same from one release to the next: saved/ records their types, and tests/layout.tests has samples. They have no checksum, so add your own. A damaged record can pass for a newer one, and reads would then copy it to the other replicas.
 
 ## What's proved
 **Success**
@@ -109,13 +109,13 @@ demo/main.stet is a longer one, with two zones and a read repair.
 - The coordinator only makes a hint from a write's own key and record, for a replica that timed out or answered without that record, and lists it in the step. `hints.all()` gives just the hints that are kept.
 - A delivery sends a replica's hints as they're kept, each once, up to its limit. Delivering them all to a `MemoryReplica` gives it every write that it missed, or a newer one, and leaves it no hints.
 
-**Where the proofs stop.** They take it that replies are truthful, that a replica never loses what it has confirmed, that each coordinator has its own session, and that you call `time_out` when a timer fires. They don't cover your network, your storage or the saving of hints. Two values with one version are told apart by 128 bits of SHA-256.
+**Where the proofs stop.** They take it that replies are truthful, that a replica never loses what it has confirmed, that each coordinator has its own session, and that you call `time_out` when a timer fires. They don't cover your network, your storage or the saving of hints. So a quorum read can miss a quorum write if you wipe a replica, or swap in a new one, and let it answer before you've copied the data to it. Two values with one version are told apart by 128 bits of SHA-256.
 
 ## What's only tested
-- That an outcome comes as soon as it can, and which shortfalls a failure lists.
+- That an outcome comes as soon as it can, that a read doesn't fail while it could still succeed, and which shortfalls and replicas a failure lists.
 - That replicas which agree cost a single request for the record.
 - That `hints.count` is exact, that a small delivery fills its limit, and that every hint gets its turn while others come, go and are refused.
 - That no other levels overlap, by trying every split of some small clusters.
-- That a fingerprint holds its value's SHA-256, and that the encoded bytes haven't changed. Every build also checks the encoded types against saved/.
+- That a fingerprint holds its value's SHA-256, that the greater hash wins a tie, and that the encoded bytes haven't changed. Every build also checks the encoded types against saved/.
 
 tests/network.tests checks every outcome against what the replicas really hold, while three coordinators overlap and restart on a network that loses, repeats and reorders messages.
