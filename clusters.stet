@@ -35,6 +35,13 @@ pub fn Cluster.new(replicas: [Replica]) -> Cluster fails ClusterError {
 
 pub fn Cluster.replicas(self) -> [Replica] { @listed.value }
 
+internal fn Cluster.followed_by(self, others: [Replica]) -> Cluster {
+  proved require has_distinct_names(@replicas() + others)
+  claim result.replicas() == @replicas() + others
+
+  Cluster { listed: Frozen.of(@replicas() + others) }
+}
+
 internal fn Cluster.position(self, name: Str) -> Int? {
   @replicas().find_where(replica => replica.name == name)
 }

@@ -7,6 +7,7 @@ import ./clusters
 import ./hints
 import ./levels
 import ./messages
+import ./moves
 import ./operations { Operation }
 import ./reads { Read }
 import ./records
@@ -19,6 +20,8 @@ must only panic explicitly
 pub type Replica = clusters.Replica
 pub type Cluster = clusters.Cluster
 pub type ClusterError = clusters.ClusterError
+pub type Move = moves.Move
+pub type MoveError = moves.MoveError
 
 pub type Level = levels.Level
 pub type Need = levels.Need
