@@ -1,53 +1,76 @@
-// Counts confirmations against a level. A request has a vote for each of its cluster's replicas, in
-// the cluster's order, so no replica can be counted twice.
+// Counts confirmations against a level. A request has a vote for each of its replicas, in their
+// order, so no replica can be counted twice.
 import ./clusters { Cluster, Replica }
 import ./levels { Level, LevelError, Need }
+import ./moves { Move, Side }
+import ./scopes { Scope }
 
-// A need that can't be met, and how many of its replicas had confirmed or still could have.
-pub data Shortfall { need: Need, available: Int }
+// A need that can't be met, and how many of its replicas had confirmed or still could have. On a
+// move, `side` says whose need it is.
+pub data Shortfall { need: Need, available: Int, side: Side? = none }
+
+// A need, and on a move the side whose replicas count toward it.
+data Quota { need: Need, side: Side? }
 
 pub type Ballot {
+  pub readonly scope: Scope,
   pub readonly cluster: Cluster,
   pub readonly level: ProofOnly<Level>,
-  needs: List<Need>,
+  quotas: List<Quota>,
 }
+  claim @cluster == @scope.everyone()
   claim every names: List<Text> {
-    @level.is_met_by(names, @cluster) == every need in @needs { need.is_met_by(names, @cluster) }
+    @is_met_by(names) == every quota in @quotas { quota.is_met_by(names, @scope) }
   }
   claim any replica in @cluster.replicas() { @level.reaches(replica.zone) }
   claim every replica in @cluster.replicas() {
-    @level.reaches(replica.zone) == any need in @needs { need.covers(replica) }
+    @level.reaches(replica.zone) == any quota in @quotas { quota.covers(replica, @scope) }
   }
 
-pub fn Ballot.new(cluster: Cluster, level: Level) -> Ballot fails LevelError {
-  claim succeeds == level.suits(cluster)
-  claim if succeeds { result.cluster == cluster and result.level == level }
+pub fn Ballot.new(take scope: Scope, level: Level) -> Ballot fails LevelError {
+  claim succeeds == (old scope).accepts(level)
+  claim if succeeds { result.scope == old scope and result.level == level }
 
-  Ballot { cluster, level: proof_only(level), needs: level.needs(cluster) }
+  quotas = match scope {
+    :cluster(cluster) => quotas_in(cluster, none, level)
+    :move(move) => quotas_in_both(move, level)
+  }
+
+  Ballot { cluster: scope.everyone(), scope, level: proof_only(level), quotas }
+}
+
+fn quotas_in(cluster: Cluster, side: Side?, level: Level) -> List<Quota> {
+  level.needs(cluster).map(need => Quota { need, side })
+}
+
+fn quotas_in_both(move: Move, level: Level) -> List<Quota> {
+  quotas_in(move.old_cluster, :old_cluster, level)
+    + quotas_in(move.new_cluster, :new_cluster, level)
 }
 
 pub fn Ballot.replicas(self) -> [Replica] { @cluster.replicas() }
 
-// Whether this replica's vote could help to meet the level.
-pub fn Ballot.involves(self, replica: Replica) -> Bool {
-  claim if @replicas().has(replica) { result == @level.reaches(replica.zone) }
+// Whether the vote of the replica at this position could help to meet the level.
+pub fn Ballot.involves(self, at: Int) -> Bool {
+  require 0 <= at < @replicas().size
+  claim result == @level.reaches(@replicas()[at].zone)
 
-  @needs.any(need => need.covers(replica))
+  @quotas.any(quota => @counts_toward(quota, at))
 }
 
 pub fn Ballot.is_met(self, votes: [Bool]) -> Bool {
   require votes.size == @replicas().size
-  claim result == @level.is_met_by(@voters(votes), @cluster)
+  claim result == @is_met_by(@voters(votes))
   claim if not result { @needs_more_than(votes) }
 
-  @needs.all(need => @count(need, votes) >= need.count)
+  @quotas.all(quota => @count(quota, votes) >= quota.need.count)
 }
 
 pub fn Ballot.shortfalls(self, votes: [Bool]) -> List<Shortfall> {
   require votes.size == @replicas().size
 
-  @needs
-    .map(need => Shortfall { need, available: @count(need, votes) })
+  @quotas
+    .map(quota => Shortfall { need: quota.need, available: @count(quota, votes), side: quota.side })
     .filter(shortfall => shortfall.available < shortfall.need.count)
 }
 
@@ -71,24 +94,48 @@ pub fn Ballot.voters(self, votes: [Bool]) -> List<Text> {
   names
 }
 
-fn Ballot.count(self, need: Need, votes: [Bool]) -> Int {
+fn Ballot.count(self, quota: Quota, votes: [Bool]) -> Int {
   require votes.size == @replicas().size
   spec names = @voters(votes)
-  claim result == @replicas().count(replica => need.covers(replica) and names.has(replica.name))
+  claim result == quota.count_among(names, @scope)
 
   var count = 0
-  for at, replica in @replicas() {
-    if votes[at] and need.covers(replica) { count += 1 }
+  for at, vote in votes {
+    if vote and @counts_toward(quota, at) { count += 1 }
   }
 
   count
+}
+
+fn Ballot.counts_toward(self, quota: Quota, at: Int) -> Bool {
+  require 0 <= at < @replicas().size
+  claim result == quota.covers(@replicas()[at], @scope)
+
+  quota.need.covers(@replicas()[at]) and @scope.is_on(quota.side, at)
+}
+
+spec fn Quota.covers(self, replica: Replica, scope: Scope) -> Bool {
+  @need.covers(replica) and scope.members(@side).has(replica)
+}
+
+spec fn Quota.count_among(self, names: [Text], scope: Scope) -> Int {
+  scope.members(@side).count(replica => @need.covers(replica) and names.has(replica.name))
+}
+
+spec fn Quota.is_met_by(self, names: [Text], scope: Scope) -> Bool {
+  @count_among(names, scope) >= @need.count
+}
+
+pub spec fn Ballot.is_met_by(self, names: [Text]) -> Bool {
+  opaque
+  @scope.is_met_by(@level, names)
 }
 
 // Whether each set of replicas that would meet the level includes one whose vote counts, and is
 // false.
 pub spec fn Ballot.needs_more_than(self, votes: [Bool]) -> Bool {
   every names: List<Text> {
-    if @level.is_met_by(names, @cluster) {
+    if @is_met_by(names) {
       any at, replica in @replicas() {
         names.has(replica.name) and @level.reaches(replica.zone) and votes.get(at) == false
       }

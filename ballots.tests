@@ -2,7 +2,7 @@ import ./tests/helpers { cluster_of }
 
 const names = "a1 a2 a3 b1 b2 c1"
 
-fn ballot(level: Level) -> Ballot { Ballot(cluster_of(names), level) }
+fn ballot(level: Level) -> Ballot { Ballot(:cluster(cluster_of(names)), level) }
 
 test "every level is met by just the votes that it describes" {
   votes: List<Bool> = List.filled_by(6, _ => each(false, true))

@@ -1,6 +1,4 @@
-import ./tests/helpers { cluster_of }
-
-fn move_of(from: Str, to: Str) -> Move { Move(cluster_of(from), cluster_of(to)) }
+import ./tests/helpers { move_of }
 
 fn names_of(replicas: [Replica]) -> Text { replicas.map(replica => replica.name).join(" ") }
 

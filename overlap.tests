@@ -6,7 +6,7 @@ fn can_miss_each_other(a: Level, b: Level, cluster: Cluster) -> Bool {
   require cluster.replicas().size <= 8  // There are 2^size splits.
   tested claim if succeeds { result == not levels_overlap(a, b, cluster.replicas()) }
 
-  (first, second) = (Ballot(cluster, a), Ballot(cluster, b))
+  (first, second) = (Ballot(:cluster(cluster), a), Ballot(:cluster(cluster), b))
   size = cluster.replicas().size
   for split in 0..1 << size {
     votes = List.filled_by(size, at => ((split >> at) & 1) == 1)

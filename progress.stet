@@ -15,7 +15,7 @@ pub spec type Standing =
 
 pub spec data Progress {
   request: Request,
-  // One for each of the request's replicas, in the cluster's order.
+  // One for each of the request's replicas, in their order.
   standings: [Standing],
   // The request is sure to have finished after this many more timeouts.
   timeouts_left: Int,
@@ -78,7 +78,7 @@ pub spec fn Progress.fails_fairly(self, replies: [Reply], step: Step) -> Bool {
   ballot = @request.ballot
   if step.outcome is some(outcome) and not outcome.is_success() {
     every names: List<Text> {
-      if ballot.level.is_met_by(names, ballot.cluster) {
+      if ballot.is_met_by(names) {
         any at, replica in ballot.replicas() {
           names.has(replica.name) and ballot.level.reaches(replica.zone) and @loses(at, replies)
         }

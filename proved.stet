@@ -102,7 +102,9 @@ pub proof fn read_sees_earlier_read(
 // The two requests have the same replicas, in any order, and levels that overlap. No replica told
 // the later one of something older than it had told the earlier, since replicas only move forward.
 pub spec fn is_safely_after(later: Request, earlier: Request) -> Bool {
-  is_permutation(later.ballot.replicas(), earlier.ballot.replicas())
+  earlier.ballot.scope is :cluster(_)
+    and later.ballot.scope is :cluster(_)
+    and is_permutation(later.ballot.replicas(), earlier.ballot.replicas())
     and levels_overlap(earlier.ballot.level, later.ballot.level, earlier.ballot.replicas())
     and every before in earlier.heard {
       every after in later.heard {
@@ -115,6 +117,7 @@ pub spec fn is_safely_after(later: Request, earlier: Request) -> Bool {
 }
 
 proof fn share_a_replica(a: Request, a_names: [Text], b: Request, b_names: [Text]) {
+  require a.ballot.scope is :cluster(_) and b.ballot.scope is :cluster(_)
   require a.is_met_by(a_names) and b.is_met_by(b_names)
   require is_permutation(b.ballot.replicas(), a.ballot.replicas())
   require levels_overlap(a.ballot.level, b.ballot.level, a.ballot.replicas())

@@ -13,6 +13,7 @@ import ./reads { Read }
 import ./records
 import ./replicas
 import ./requests
+import ./scopes { Scope }
 import ./writes { Write }
 
 must only panic explicitly
@@ -27,6 +28,7 @@ pub type Level = levels.Level
 pub type Need = levels.Need
 pub type LevelError = levels.LevelError
 pub type Shortfall = ballots.Shortfall
+pub type Side = moves.Side
 
 pub type Record = records.Record
 pub type Fingerprint = records.Fingerprint
@@ -80,24 +82,35 @@ pub fn Coordinator.write(
   claim succeeds == level.suits(cluster)
   claim if fails { identical(self, old self) }
   claim if succeeds {
-    @has_begun(old self, result)
-      and @pending[result.request] is :writing(begun)
-      and begun.request.is_new(cluster, key, level)
-      and begun.record == old record
-      and begun.opens_with(result)
-  }
-
-  claim if succeeds and @pending[result.request] is :writing(begun) {
-    every at in 0..cluster.replicas().size { begun.awaits(at) }
+    @has_begun_write(old self, result, :cluster(cluster), key, old record, level)
   }
 
   claim identical(@hints, old @hints)
   claim terminates
   claim never panics except [out_of_ids]
 
-  (write, step) = Write.start(@new_request(cluster, key, level), record)
-  @pending[step.request] = :writing(write)
-  step
+  @begin_write(:cluster(cluster), key, record, level)
+}
+
+// Begins a write to the replicas of both of a move's clusters. Its level has to be met in each.
+pub fn Coordinator.write_on_move(
+  edit self,
+  move: Move,
+  key: [u8],
+  take record: Record,
+  level: Level,
+) -> Step fails LevelError {
+  claim succeeds == (level.suits(move.old_cluster) and level.suits(move.new_cluster))
+  claim if fails { identical(self, old self) }
+  claim if succeeds {
+    @has_begun_write(old self, result, :move(move), key, old record, level)
+  }
+
+  claim identical(@hints, old @hints)
+  claim terminates
+  claim never panics except [out_of_ids]
+
+  @begin_write(:move(move), key, record, level)
 }
 
 // Begins to read a key from the replicas in the level's zones.
@@ -108,7 +121,7 @@ pub fn Coordinator.read(edit self, cluster: Cluster, key: [u8], level: Level) ->
   claim if succeeds {
     @has_begun(old self, result)
       and @pending[result.request] is :reading(begun)
-      and begun.request.is_new(cluster, key, level)
+      and begun.request.is_new(:cluster(cluster), key, level)
       and begun.opens_with(result)
   }
 
@@ -116,7 +129,7 @@ pub fn Coordinator.read(edit self, cluster: Cluster, key: [u8], level: Level) ->
   claim terminates
   claim never panics except [out_of_ids]
 
-  (reading, step) = Read.start(@new_request(cluster, key, level))
+  (reading, step) = Read.start(@new_request(:cluster(cluster), key, level))
   @pending[step.request] = :reading(reading)
   step
 }
@@ -190,13 +203,33 @@ fn Coordinator.note(edit self, step: Step) {
   if step.is_finished { @pending.swap_remove(step.request) }
 }
 
+fn Coordinator.begin_write(
+  edit self,
+  take scope: Scope,
+  key: [u8],
+  take record: Record,
+  level: Level,
+) -> Step {
+  claim succeeds == (old scope).accepts(level)
+  claim if fails { identical(self, old self) }
+  claim if succeeds {
+    @has_begun_write(old self, result, old scope, key, old record, level)
+  }
+
+  claim identical(@hints, old @hints)
+
+  (write, step) = Write.start(@new_request(scope, key, level), record)
+  @pending[step.request] = :writing(write)
+  step
+}
+
 fn Coordinator.new_request(
   edit self,
-  cluster: Cluster,
+  take scope: Scope,
   key: [u8],
   level: Level,
 ) -> requests.Request {
-  ballot = ballots.Ballot(cluster, level)
+  ballot = ballots.Ballot(scope, level)
   requests.Request(@new_id(), key, ballot)
 }
 
@@ -221,6 +254,24 @@ spec fn Coordinator.has_begun(self, earlier: Coordinator, step: Step) -> Bool {
     and step.outcome is none
     and not step.is_finished
     and @leaves_others(earlier, step.request)
+}
+
+// Whether the step began this write, which has asked all of its replicas and is waiting for them.
+spec fn Coordinator.has_begun_write(
+  self,
+  earlier: Coordinator,
+  step: Step,
+  scope: Scope,
+  key: [u8],
+  record: Record,
+  level: Level,
+) -> Bool {
+  @has_begun(earlier, step)
+    and @pending.get(step.request) is some(:writing(begun))
+    and begun.request.is_new(scope, key, level)
+    and begun.record == record
+    and begun.opens_with(step)
+    and every at in 0..scope.everyone().replicas().size { begun.awaits(at) }
 }
 
 // Whether the step is a sound one for its request, which was given these replies. Its messages

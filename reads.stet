@@ -51,7 +51,7 @@ pub fn Read.start(take request: Request) -> (Read, Step) {
   claim result.0.opens_with(result.1) and result.0.progress().begins_with(result.1)
 
   var peers = List<Peer>(), messages = List<Message>()
-  for at, replica in request.ballot.replicas() {
+  for at in 0..request.size() {
     // Without this, the proof takes most of a minute to find.
     invariant is_opening(messages, request, request.ballot.replicas()[..at])
     invariant peers.size == at and every done, peer in peers {
@@ -63,7 +63,7 @@ pub fn Read.start(take request: Request) -> (Read, Step) {
         })
     }
 
-    if not request.ballot.involves(replica) {
+    if not request.ballot.involves(at) {
       peers.push(Peer { status: :absent })
     } else if messages.is_empty() {
       peers.push(Peer { status: :awaiting_record })

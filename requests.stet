@@ -1,10 +1,10 @@
 // What reads and writes have in common: whom they ask, which replies are theirs, and how they end.
 import ./ballots { Ballot, Shortfall }
-import ./clusters { Cluster }
 import ./hints { Hint }
 import ./levels { Level }
 import ./messages { Ask, Message, Reply, RequestId }
 import ./records { Fingerprint, Record, is_older }
+import ./scopes { Scope }
 
 pub type Verdict =
   | written
@@ -15,7 +15,7 @@ pub type Verdict =
   // These needs can't be met. A write that fails isn't undone, and may still be read later.
   | failed(List<Shortfall>)
 
-// `confirmed` names the replicas that had confirmed by then, in the cluster's order.
+// `confirmed` names the replicas that had confirmed by then, in the cluster's or move's order.
 pub data Outcome { verdict: Verdict, confirmed: List<Text> }
 
 pub fn Outcome.is_success(self) -> Bool { @verdict is not :failed(_) }
@@ -108,8 +108,8 @@ pub fn Request.conclude(
   Outcome { verdict, confirmed: @ballot.voters(confirmed) }
 }
 
-pub spec fn Request.is_new(self, cluster: Cluster, key: [u8], level: Level) -> Bool {
-  @ballot.cluster == cluster
+pub spec fn Request.is_new(self, scope: Scope, key: [u8], level: Level) -> Bool {
+  @ballot.scope == scope
     and @ballot.level == level
     and @key == key
     and @heard.size == 0
@@ -124,9 +124,9 @@ pub spec fn Request.continues(self, earlier: Request, replies: [Reply]) -> Bool 
     and @heard == earlier.heard + replies
 }
 
-// Whether these are names of different replicas in the cluster, and enough of them for the level.
+// Whether these are different names of the request's replicas, and enough of them for the level.
 pub spec fn Request.is_met_by(self, names: [Text]) -> Bool {
-  @ballot.level.is_met_by(names, @ballot.cluster)
+  @ballot.is_met_by(names)
     and (every name in names {
       any replica in @ballot.replicas() { replica.name == name }
     })

@@ -1,11 +1,14 @@
 import quorum {
-  Cluster, Coordinator, Level, MemoryReplica, Message, Record, Replica, Reply, RequestId, Step,
+  Cluster, Coordinator, Level, MemoryReplica, Message, Move, Record, Replica, Reply, RequestId,
+  Step,
 }
 
 // Makes a cluster from names such as "a1 a2 b1", whose first letters are their zones.
 pub fn cluster_of(names: Str) -> Cluster {
   Cluster(names.words().map(name => Replica { name, zone: name.first_bytes(1) }))
 }
+
+pub fn move_of(from: Str, to: Str) -> Move { Move(cluster_of(from), cluster_of(to)) }
 
 // A coordinator, its replicas, and the messages between them, which a test delivers one at a time.
 pub data Bench {
@@ -33,6 +36,10 @@ pub fn Bench.held_by(self, name: Str) -> Record? { @replicas[name].get("k") }
 
 pub fn Bench.write(edit self, record: Record, level: Level) -> Step {
   @send(@coordinator.write(@cluster, "k", record, level))
+}
+
+pub fn Bench.write_on_move(edit self, move: Move, record: Record, level: Level) -> Step {
+  @send(@coordinator.write_on_move(move, "k", record, level))
 }
 
 pub fn Bench.read(edit self, level: Level) -> Step {

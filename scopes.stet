@@ -1,0 +1,51 @@
+// What a request is made on, and what its level means there.
+import ./clusters { Cluster, Replica }
+import ./levels { Level }
+import ./moves { Move, Side }
+
+pub type Scope = cluster(Cluster) | move(Move)
+
+// All of its replicas, once each, in the order that messages and outcomes follow.
+pub fn Scope.everyone(self) -> Cluster {
+  match self {
+    :cluster(cluster) => cluster
+    :move(move) => move.everyone
+  }
+}
+
+// Whether the replica at this position is on that side of a move. A cluster has no sides.
+pub fn Scope.is_on(self, side: Side?, at: Int) -> Bool {
+  proved require 0 <= at < @everyone().replicas().size
+  claim result == @members(side).has(@everyone().replicas()[at])
+
+  match self {
+    :cluster(_) => true
+    :move(move) => side is not some(wanted) or move.is_on(wanted, at)
+  }
+}
+
+pub spec fn Scope.members(self, side: Side?) -> [Replica] {
+  match self {
+    :cluster(cluster) => cluster.replicas()
+    :move(move) => if side is some(wanted) { move.members(wanted) } else { move.replicas() }
+  }
+}
+
+pub spec fn Scope.accepts(self, level: Level) -> Bool {
+  match self {
+    :cluster(cluster) => level.suits(cluster)
+    :move(move) => level.suits(move.old_cluster) and level.suits(move.new_cluster)
+  }
+}
+
+// Whether a request at this level may succeed once these replicas have confirmed it.
+pub spec fn Scope.is_met_by(self, level: Level, names: [Text]) -> Bool {
+  match self {
+    :cluster(cluster) => level.is_met_by(names, cluster)
+    :move(move) => is_met_in_both(level, names, move)
+  }
+}
+
+spec fn is_met_in_both(level: Level, names: [Text], move: Move) -> Bool {
+  level.is_met_by(names, move.old_cluster) and level.is_met_by(names, move.new_cluster)
+}

@@ -1,0 +1,103 @@
+// Requests on a move. Unless a test says otherwise, it replaces a3 with a4.
+import quorum { Level, Need, Outcome, Record, Shortfall, Side, Step }
+import ./helpers { Bench, move_of }
+
+fn replacing() -> quorum.Move { move_of("a1 a2 a3", "a1 a2 a4") }
+
+fn adding_a_zone() -> quorum.Move { move_of("a1 a2 a3", "a1 a2 a3 b1 b2 b3") }
+
+fn version(number: Int) -> Record { Record(number, "value {number}") }
+
+fn written(confirmed: List<Text>) -> Outcome { Outcome { verdict: :written, confirmed } }
+
+fn short(side: Side, needed: Int, available: Int, zone: Text? = none) -> Shortfall {
+  Shortfall { need: Need { zone, count: needed }, available, side }
+}
+
+fn recipients(step: Step) -> Text { step.messages.map(message => message.to).join(" ") }
+
+fn hinted(step: Step) -> Text { step.hints.map(hint => hint.to).join(" ") }
+
+// Delivers a message to each of these replicas in turn, and checks that there's no outcome yet.
+fn Bench.stays_open(edit self, names: Str) {
+  for name in names.words() { expect @deliver(name).outcome is none }
+}
+
+test "a write goes to each replica once, and needs a quorum of both clusters" {
+  var bench = Bench("a1 a2 a3 a4")
+  start = bench.write_on_move(replacing(), version(1), :quorum)
+  expect recipients(start) == "a1 a2 a3 a4"
+  bench.stays_open("a1 a3")
+  expect bench.deliver("a4").outcome == written(["a1", "a3", "a4"])
+  expect hinted(bench.time_out(start.request)) == "a2"
+}
+
+test "replicas in both clusters count in both, and a joiner and a leaver both get hints" {
+  var bench = Bench("a1 a2 a3 a4")
+  request = bench.write_on_move(replacing(), version(2), :quorum).request
+  bench.stays_open("a1")
+  expect bench.deliver("a2").outcome == written(["a1", "a2"])
+  expect hinted(bench.time_out(request)) == "a3 a4"
+}
+
+test "all of the new cluster can't make up for the old one" {
+  var bench = Bench("a1 a2 a3 a4 a5 a6")
+  request = bench.write_on_move(move_of("a1 a2 a3", "a4 a5 a6"), version(1), :quorum).request
+  bench.stays_open("a1 a4 a5 a6")
+  step = bench.time_out(request)
+  expect step.outcome?.verdict == :failed([short(:old_cluster, 2, 1)])
+  expect hinted(step) == "a2 a3"
+}
+
+test "the old cluster's shortfalls are listed before the new one's" {
+  var bench = Bench("a1 a2 a3 a4 a5 a6")
+  request = bench.write_on_move(move_of("a1 a2 a3", "a4 a5 a6"), version(1), :quorum).request
+  bench.stays_open("a1 a4")
+  expect bench.time_out(request).outcome?.verdict
+    == :failed([short(:old_cluster, 2, 1), short(:new_cluster, 2, 1)])
+}
+
+test "a write fails as soon as one cluster can't meet its level" {
+  var bench = Bench("a1 a2 a3 b1 b2 b3")
+  _ = bench.write_on_move(adding_a_zone(), version(1), :each_quorum)
+  expect bench.refuse("b3").outcome is none
+  step = bench.refuse("b1")
+  expect step.outcome?.verdict == :failed([short(:new_cluster, 2, 1, zone: "b")])
+  expect not step.is_finished
+}
+
+test "level one needs one replica of each cluster" {
+  var bench = Bench("a1 a2 a3 a4 a5 a6")
+  _ = bench.write_on_move(move_of("a1 a2 a3", "a4 a5 a6"), version(1), :one)
+  bench.stays_open("a4")
+  expect bench.deliver("a1").outcome == written(["a1", "a4"])
+}
+
+test "a quorum in each zone includes a zone that's only in the new cluster" {
+  var bench = Bench("a1 a2 a3 b1 b2 b3")
+  _ = bench.write_on_move(adding_a_zone(), version(1), :each_quorum)
+  (first, last) = each(("a1 a2 b1", "b2"), ("b1 b2 a2", "a1"))
+  bench.stays_open(first)
+  expect bench.deliver(last).outcome == written(["a1", "a2", "b1", "b2"])
+}
+
+test "a quorum of a shrinking cluster isn't always a quorum of what's left" {
+  var bench = Bench("a1 a2 a3 a4 a5")
+  _ = bench.write_on_move(move_of("a1 a2 a3 a4 a5", "a1 a2 a3"), version(1), :quorum)
+  bench.stays_open("a3 a4 a5")
+  expect bench.deliver("a1").outcome == written(["a1", "a3", "a4", "a5"])
+}
+
+test "a level that either cluster would refuse starts nothing" {
+  var bench = Bench("a1")
+  (move, level, need) = each(
+    (adding_a_zone(), Level.local_quorum("b"), Need { zone: "b", count: 1 }),
+    (move_of("a1 a2 a3 a4 a5", "a1 a2 a3"), Level.at_least(4), Need { zone: none, count: 4 }),
+    // If both would, the error is the old cluster's.
+    (move_of("a1", "b1"), Level.per_zone([("a", 1), ("b", 1)]), Need { zone: "b", count: 1 }),
+  )
+
+  refusal = quorum.LevelError.too_few_replicas(need)
+  expect bench.write_on_move(move, version(1), level) fails error and error == refusal
+  expect bench.coordinator.unfinished().is_empty()
+}
