@@ -119,19 +119,27 @@ pub fn Coordinator.read(edit self, cluster: Cluster, key: [u8], level: Level) ->
   claim succeeds == level.suits(cluster)
   claim if fails { identical(self, old self) }
   claim if succeeds {
-    @has_begun(old self, result)
-      and @pending[result.request] is :reading(begun)
-      and begun.request.is_new(:cluster(cluster), key, level)
-      and begun.opens_with(result)
+    @has_begun_read(old self, result, :cluster(cluster), key, level)
   }
 
   claim identical(@hints, old @hints)
   claim terminates
   claim never panics except [out_of_ids]
 
-  (reading, step) = Read.start(@new_request(:cluster(cluster), key, level))
-  @pending[step.request] = :reading(reading)
-  step
+  @begin_read(:cluster(cluster), key, level)
+}
+
+// Begins a read from the replicas of both of a move's clusters. Its level has to be met in each.
+pub fn Coordinator.read_on_move(edit self, move: Move, key: [u8], level: Level) -> Step
+    fails LevelError {
+  claim succeeds == (level.suits(move.old_cluster) and level.suits(move.new_cluster))
+  claim if fails { identical(self, old self) }
+  claim if succeeds { @has_begun_read(old self, result, :move(move), key, level) }
+  claim identical(@hints, old @hints)
+  claim terminates
+  claim never panics except [out_of_ids]
+
+  @begin_read(:move(move), key, level)
 }
 
 // Takes any reply, even a late, repeated or unknown one. If a message can't be sent, pass
@@ -223,6 +231,17 @@ fn Coordinator.begin_write(
   step
 }
 
+fn Coordinator.begin_read(edit self, take scope: Scope, key: [u8], level: Level) -> Step {
+  claim succeeds == (old scope).accepts(level)
+  claim if fails { identical(self, old self) }
+  claim if succeeds { @has_begun_read(old self, result, old scope, key, level) }
+  claim identical(@hints, old @hints)
+
+  (reading, step) = Read.start(@new_request(scope, key, level))
+  @pending[step.request] = :reading(reading)
+  step
+}
+
 fn Coordinator.new_request(
   edit self,
   take scope: Scope,
@@ -272,6 +291,20 @@ spec fn Coordinator.has_begun_write(
     and begun.record == record
     and begun.opens_with(step)
     and every at in 0..scope.everyone().replicas().size { begun.awaits(at) }
+}
+
+spec fn Coordinator.has_begun_read(
+  self,
+  earlier: Coordinator,
+  step: Step,
+  scope: Scope,
+  key: [u8],
+  level: Level,
+) -> Bool {
+  @has_begun(earlier, step)
+    and @pending.get(step.request) is some(:reading(begun))
+    and begun.request.is_new(scope, key, level)
+    and begun.opens_with(step)
 }
 
 // Whether the step is a sound one for its request, which was given these replies. Its messages

@@ -46,6 +46,10 @@ pub fn Bench.read(edit self, level: Level) -> Step {
   @send(@coordinator.read(@cluster, "k", level))
 }
 
+pub fn Bench.read_on_move(edit self, move: Move, level: Level) -> Step {
+  @send(@coordinator.read_on_move(move, "k", level))
+}
+
 pub fn Bench.send_hints(edit self, name: Str) {
   @in_flight.extend(@coordinator.deliver_hints(name, 100))
 }

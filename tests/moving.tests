@@ -1,5 +1,5 @@
 // Requests on a move. Unless a test says otherwise, it replaces a3 with a4.
-import quorum { Level, Need, Outcome, Record, Shortfall, Side, Step }
+import quorum { Ask, Level, Need, Outcome, Record, Shortfall, Side, Step }
 import ./helpers { Bench, move_of }
 
 fn replacing() -> quorum.Move { move_of("a1 a2 a3", "a1 a2 a4") }
@@ -10,11 +10,17 @@ fn version(number: Int) -> Record { Record(number, "value {number}") }
 
 fn written(confirmed: List<Text>) -> Outcome { Outcome { verdict: :written, confirmed } }
 
+fn found(record: Record?, confirmed: List<Text>) -> Outcome {
+  Outcome { verdict: :read(record), confirmed }
+}
+
 fn short(side: Side, needed: Int, available: Int, zone: Text? = none) -> Shortfall {
   Shortfall { need: Need { zone, count: needed }, available, side }
 }
 
 fn recipients(step: Step) -> Text { step.messages.map(message => message.to).join(" ") }
+
+fn asks(step: Step) -> List<(Text, Ask)> { step.messages.map(message => (message.to, message.ask)) }
 
 fn hinted(step: Step) -> Text { step.hints.map(hint => hint.to).join(" ") }
 
@@ -99,5 +105,46 @@ test "a level that either cluster would refuse starts nothing" {
 
   refusal = quorum.LevelError.too_few_replicas(need)
   expect bench.write_on_move(move, version(1), level) fails error and error == refusal
+  expect bench.read_on_move(move, level) fails error and error == refusal
   expect bench.coordinator.unfinished().is_empty()
+}
+
+test "a stale replica and an empty joiner can't answer a read between them" {
+  var bench = Bench("a1 a2 a3 a4")
+  bench.plant("a1 a3", version(2))
+  bench.plant("a2", version(1))
+  expect asks(bench.read_on_move(move_of("a2 a1 a3", "a1 a2 a4"), :quorum)) == [
+    ("a2", :send_record),
+    ("a1", :send_fingerprint),
+    ("a3", :send_fingerprint),
+    ("a4", :send_fingerprint),
+  ]
+
+  bench.stays_open("a2 a4 a4")
+  expect bench.held_by("a4") == version(1)
+  bench.stays_open("a1 a1")
+  expect bench.deliver("a2").outcome == found(version(2), ["a2", "a1"])
+}
+
+test "a read needs no joiner if the others are a quorum of both clusters" {
+  var bench = Bench("a1 a2 a3 a4")
+  bench.plant("a1 a2", version(2))
+  _ = bench.read_on_move(replacing(), :quorum)
+  bench.stays_open("a1")
+  expect bench.deliver("a2").outcome == found(version(2), ["a1", "a2"])
+}
+
+test "a read waits for a joiner's repair if the new cluster needs it" {
+  var bench = Bench("a1 a2 a3 a4")
+  bench.plant("a1 a3", version(2))
+  _ = bench.read_on_move(replacing(), :quorum)
+  bench.stays_open("a1 a3 a4")
+  expect bench.deliver("a4").outcome == found(version(2), ["a1", "a3", "a4"])
+}
+
+test "a local read asks the replicas of both clusters in its zone, and no others" {
+  var bench = Bench("a1 a2 a3 b1 b2 b3")
+  expect recipients(bench.read_on_move(adding_a_zone(), :local_quorum("a"))) == "a1 a2 a3"
+  expect asks(bench.read_on_move(move_of("a1 b1", "b2 a2"), :local_one("b")))
+    == [("b1", :send_record), ("b2", :send_fingerprint)]
 }
