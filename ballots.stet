@@ -22,9 +22,9 @@ pub type Ballot {
   claim every names: List<Text> {
     @is_met_by(names) == every quota in @quotas { quota.is_met_by(names, @scope) }
   }
-  claim any replica in @cluster.replicas() { @level.reaches(replica.zone) }
+  claim any replica in @cluster.replicas() { @reaches(replica) }
   claim every replica in @cluster.replicas() {
-    @level.reaches(replica.zone) == any quota in @quotas { quota.covers(replica, @scope) }
+    @reaches(replica) == any quota in @quotas { quota.covers(replica, @scope) }
   }
 
 pub fn Ballot.new(take scope: Scope, level: Level) -> Ballot fails LevelError {
@@ -34,6 +34,7 @@ pub fn Ballot.new(take scope: Scope, level: Level) -> Ballot fails LevelError {
   quotas = match scope {
     :cluster(cluster) => quotas_in(cluster, none, level)
     :move(move) => quotas_in_both(move, level)
+    :handover(move) => quotas_in_both(move, level) + quotas_of_joiners(move)
   }
 
   Ballot { cluster: scope.everyone(), scope, level: proof_only(level), quotas }
@@ -48,12 +49,17 @@ fn quotas_in_both(move: Move, level: Level) -> List<Quota> {
     + quotas_in(move.new_cluster, :new_cluster, level)
 }
 
+fn quotas_of_joiners(move: Move) -> List<Quota> {
+  count = move.joiners().size
+  if count == 0 { [] } else { [Quota { need: Need { zone: none, count }, side: :joiners }] }
+}
+
 pub fn Ballot.replicas(self) -> [Replica] { @cluster.replicas() }
 
 // Whether the vote of the replica at this position could help to meet the level.
 pub fn Ballot.involves(self, at: Int) -> Bool {
   require 0 <= at < @replicas().size
-  claim result == @level.reaches(@replicas()[at].zone)
+  claim result == @reaches(@replicas()[at])
 
   @quotas.any(quota => @counts_toward(quota, at))
 }
@@ -131,13 +137,18 @@ pub spec fn Ballot.is_met_by(self, names: [Text]) -> Bool {
   @scope.is_met_by(@level, names)
 }
 
+pub spec fn Ballot.reaches(self, replica: Replica) -> Bool {
+  opaque
+  @scope.reaches(@level, replica)
+}
+
 // Whether each set of replicas that would meet the level includes one whose vote counts, and is
 // false.
 pub spec fn Ballot.needs_more_than(self, votes: [Bool]) -> Bool {
   every names: List<Text> {
     if @is_met_by(names) {
       any at, replica in @replicas() {
-        names.has(replica.name) and @level.reaches(replica.zone) and votes.get(at) == false
+        names.has(replica.name) and @reaches(replica) and votes.get(at) == false
       }
     }
   }

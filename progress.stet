@@ -21,13 +21,13 @@ pub spec data Progress {
   timeouts_left: Int,
 }
 
-// Whether the step begins the request. That has given up on nobody in its level's zones, and only
+// Whether the step begins the request. That has given up on nobody within its reach, and only
 // waits for what the step asks.
 pub spec fn Progress.begins_with(self, step: Step) -> Bool {
   @is_waiting()
     and @timeouts_left <= @request.ballot.replicas().size
     and every at, replica in @request.ballot.replicas() {
-      not (@request.ballot.level.reaches(replica.zone) and @standing(at) is :absent)
+      not (@request.ballot.reaches(replica) and @standing(at) is :absent)
         and if @standing(at).is_awaited() { @is_asked_in(step.messages, at) }
     }
 }
@@ -80,7 +80,7 @@ pub spec fn Progress.fails_fairly(self, replies: [Reply], step: Step) -> Bool {
     every names: List<Text> {
       if ballot.is_met_by(names) {
         any at, replica in ballot.replicas() {
-          names.has(replica.name) and ballot.level.reaches(replica.zone) and @loses(at, replies)
+          names.has(replica.name) and ballot.reaches(replica) and @loses(at, replies)
         }
       }
     }

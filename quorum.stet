@@ -142,6 +142,23 @@ pub fn Coordinator.read_on_move(edit self, move: Move, key: [u8], level: Level) 
   @begin_read(:move(move), key, level)
 }
 
+// Begins to carry a key to a move's new cluster. It's a read on the move that also asks every
+// joiner, whatever its zone, and only succeeds once they have all confirmed too.
+pub fn Coordinator.hand_over(edit self, move: Move, key: [u8], level: Level) -> Step
+    fails LevelError {
+  claim succeeds == (level.suits(move.old_cluster) and level.suits(move.new_cluster))
+  claim if fails { identical(self, old self) }
+  claim if succeeds {
+    @has_begun_read(old self, result, :handover(move), key, level)
+  }
+
+  claim identical(@hints, old @hints)
+  claim terminates
+  claim never panics except [out_of_ids]
+
+  @begin_read(:handover(move), key, level)
+}
+
 // Takes any reply, even a late, repeated or unknown one. If a message can't be sent, pass
 // `message.reply(:failed)`, so that its request needn't wait for the timer.
 pub fn Coordinator.receive(edit self, reply: Reply) -> Step {

@@ -1,6 +1,7 @@
 // One read. It asks one replica for its record and the others for fingerprints, fetches the newest
 // record if that's elsewhere, and repairs stale replicas. It succeeds once enough of them hold that
-// record, and goes on repairing those that answer later.
+// record, and goes on repairing those that answer later. A handover is a read too, whose ballot
+// also reaches and needs every joiner.
 import ./clusters { Replica }
 import ./messages { Answer, Ask, Message, Reply }
 import ./progress { Progress, Standing }
@@ -13,7 +14,7 @@ type Status =
   | awaiting_record
   | awaiting_repair(Fingerprint)
   | idle
-  | absent  // It failed, timed out or is outside the level's zones, and is sent nothing more.
+  | absent  // It failed, timed out or is outside the ballot's reach, and is sent nothing more.
 
 // What a replica has told this read that it holds. The result has to be as new as `first`, and not
 // as `newest`, or else a steady stream of writes could keep a read from ever ending.
@@ -36,7 +37,7 @@ pub type Read {
   }
   claim every peer in @peers { peer.status is not :idle or peer.report is not none }
   claim every at, peer in @peers {
-    peer.status is :absent or @request.ballot.level.reaches(@request.ballot.replicas()[at].zone)
+    peer.status is :absent or @request.ballot.reaches(@request.ballot.replicas()[at])
   }
   claim is_newest_sent(@best, @request, @request.heard)
   claim every peer in @peers {
@@ -57,7 +58,7 @@ pub fn Read.start(take request: Request) -> (Read, Step) {
     invariant peers.size == at and every done, peer in peers {
       name = request.ballot.replicas()[done].name
       peer.report is none
-        and peer.is_awaited() == request.ballot.level.reaches(request.ballot.replicas()[done].zone)
+        and peer.is_awaited() == request.ballot.reaches(request.ballot.replicas()[done])
         and (peer.status is :absent or any message in messages {
           message.to == name and peer.standing().is_due_to(message.ask)
         })
@@ -282,10 +283,10 @@ pub spec fn Read.opens_with(self, step: Step) -> Bool {
     and is_opening(step.messages, @request, @request.ballot.replicas())
 }
 
-// Whether the messages just ask each of these replicas that's in the level's zones, in order: the
+// Whether the messages just ask each of these replicas that the ballot reaches, in order: the
 // first for its record, and the rest for their fingerprints.
 spec fn is_opening(messages: [Message], request: Request, replicas: [Replica]) -> Bool {
-  asked = replicas.filter(replica => request.ballot.level.reaches(replica.zone))
+  asked = replicas.filter(replica => request.ballot.reaches(replica))
   messages.size == asked.size and every at, message in messages {
     request.labels(message)
       and message.to == asked[at].name
@@ -344,13 +345,13 @@ pub spec fn is_sound_read(outcome: Outcome, request: Request, heard: [Reply]) ->
     }
 }
 
-// After its first messages, a read only turns to replicas in its level's zones that have answered.
+// After its first messages, a read only turns to replicas within its reach that have answered.
 // It asks one for a record that's newer than any it has been sent, or it sends the newest of those
 // to one that has shown an older record.
 pub spec fn is_sound_follow_up(message: Message, request: Request, heard: [Reply]) -> Bool {
   request.labels(message)
     and (any replica in request.ballot.replicas() {
-      replica.name == message.to and request.ballot.level.reaches(replica.zone)
+      replica.name == message.to and request.ballot.reaches(replica)
     })
     and match message.ask {
       :send_fingerprint => false

@@ -3,13 +3,14 @@ import ./clusters { Cluster, Replica }
 import ./levels { Level }
 import ./moves { Move, Side }
 
-pub type Scope = cluster(Cluster) | move(Move)
+// A handover is a read on a move that needs every joiner too.
+pub type Scope = cluster(Cluster) | move(Move) | handover(Move)
 
 // All of its replicas, once each, in the order that messages and outcomes follow.
 pub fn Scope.everyone(self) -> Cluster {
   match self {
     :cluster(cluster) => cluster
-    :move(move) => move.everyone
+    :move(move) | :handover(move) => move.everyone
   }
 }
 
@@ -20,21 +21,25 @@ pub fn Scope.is_on(self, side: Side?, at: Int) -> Bool {
 
   match self {
     :cluster(_) => true
-    :move(move) => side is not some(wanted) or move.is_on(wanted, at)
+    :move(move) | :handover(move) => side is not some(wanted) or move.is_on(wanted, at)
   }
 }
 
 pub spec fn Scope.members(self, side: Side?) -> [Replica] {
   match self {
     :cluster(cluster) => cluster.replicas()
-    :move(move) => if side is some(wanted) { move.members(wanted) } else { move.replicas() }
+    :move(move) | :handover(move) => if side is some(wanted) {
+      move.members(wanted)
+    } else {
+      move.replicas()
+    }
   }
 }
 
 pub spec fn Scope.accepts(self, level: Level) -> Bool {
   match self {
     :cluster(cluster) => level.suits(cluster)
-    :move(move) => level.suits(move.old_cluster) and level.suits(move.new_cluster)
+    :move(move) | :handover(move) => level.suits(move.old_cluster) and level.suits(move.new_cluster)
   }
 }
 
@@ -43,7 +48,14 @@ pub spec fn Scope.is_met_by(self, level: Level, names: [Text]) -> Bool {
   match self {
     :cluster(cluster) => level.is_met_by(names, cluster)
     :move(move) => is_met_in_both(level, names, move)
+    :handover(move) => is_met_in_both(level, names, move)
+      and every joiner in move.joiners() { names.has(joiner.name) }
   }
+}
+
+// Whether this replica's vote counts toward a request at this level.
+pub spec fn Scope.reaches(self, level: Level, replica: Replica) -> Bool {
+  level.reaches(replica.zone) or (self is :handover(move) and move.joiners().has(replica))
 }
 
 spec fn is_met_in_both(level: Level, names: [Text], move: Move) -> Bool {

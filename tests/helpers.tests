@@ -50,6 +50,10 @@ pub fn Bench.read_on_move(edit self, move: Move, level: Level) -> Step {
   @send(@coordinator.read_on_move(move, "k", level))
 }
 
+pub fn Bench.hand_over(edit self, move: Move, level: Level) -> Step {
+  @send(@coordinator.hand_over(move, "k", level))
+}
+
 pub fn Bench.send_hints(edit self, name: Str) {
   @in_flight.extend(@coordinator.deliver_hints(name, 100))
 }

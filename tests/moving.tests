@@ -1,4 +1,4 @@
-// Requests on a move. Unless a test says otherwise, it replaces a3 with a4.
+// Writes, reads and handovers on a move. Unless a test says otherwise, it replaces a3 with a4.
 import quorum { Ask, Level, Need, Outcome, Record, Shortfall, Side, Step }
 import ./helpers { Bench, move_of }
 
@@ -106,6 +106,7 @@ test "a level that either cluster would refuse starts nothing" {
   refusal = quorum.LevelError.too_few_replicas(need)
   expect bench.write_on_move(move, version(1), level) fails error and error == refusal
   expect bench.read_on_move(move, level) fails error and error == refusal
+  expect bench.hand_over(move, level) fails error and error == refusal
   expect bench.coordinator.unfinished().is_empty()
 }
 
@@ -147,4 +148,104 @@ test "a local read asks the replicas of both clusters in its zone, and no others
   expect recipients(bench.read_on_move(adding_a_zone(), :local_quorum("a"))) == "a1 a2 a3"
   expect asks(bench.read_on_move(move_of("a1 b1", "b2 a2"), :local_one("b")))
     == [("b1", :send_record), ("b2", :send_fingerprint)]
+}
+
+test "a handover replaces a dead replica, and the new cluster then has the newest version" {
+  var bench = Bench("a1 a2 a3 a4")
+  bench.plant("a1", version(2))
+  bench.plant("a2", version(1))
+  _ = bench.hand_over(replacing(), :quorum)
+  bench.stays_open("a1")
+  for name in ["a2", "a4"] {
+    expect asks(bench.deliver(name)) == [(name, :store(version(2)))]
+  }
+
+  bench.stays_open("a2")
+  expect bench.deliver("a4").outcome == found(version(2), ["a1", "a2", "a4"])
+
+  bench.cluster = replacing().new_cluster
+  request = bench.read(:quorum).request
+  bench.stays_open("a2 a4")
+  expect asks(bench.time_out(request)) == [("a2", :send_record)]
+  expect bench.deliver("a2").outcome == found(version(2), ["a2", "a4"])
+}
+
+test "a handover fails without a joiner, leaves no hint, and can be repeated" {
+  var bench = Bench("a1 a2 a3 a4")
+  bench.plant("a1 a2", version(2))
+  request = bench.hand_over(replacing(), :quorum).request
+  bench.stays_open("a1 a2")
+  step = bench.time_out(request)
+  expect step.outcome?.verdict == :failed([short(:joiners, 1, 0)]) and step.is_finished
+  expect step.hints.is_empty() and bench.coordinator.hints.all().is_empty()
+
+  bench.in_flight.clear()
+  _ = bench.hand_over(replacing(), :quorum)
+  bench.stays_open("a1 a2 a4")
+  expect bench.deliver("a4").outcome == found(version(2), ["a1", "a2", "a4"])
+}
+
+test "a handover fails as soon as a joiner refuses its question or its repair" {
+  var bench = Bench("a1 a2 a3 b1 b2 b3")
+  bench.plant("a1", version(1))
+  _ = bench.hand_over(adding_a_zone(), :local_quorum("a"))
+  bench.stays_open(each("", "a1 b2"))
+  expect bench.refuse("b2").outcome?.verdict == :failed([short(:joiners, 3, 2)])
+}
+
+test "the joiners' shortfall is listed last" {
+  var bench = Bench("a1 a2 a3 a4")
+  expect bench.time_out(bench.hand_over(replacing(), :quorum).request).outcome?.verdict
+    == :failed([short(:old_cluster, 2, 0), short(:new_cluster, 2, 0), short(:joiners, 1, 0)])
+}
+
+test "a local handover asks every joiner, and needs them all as well as its level" {
+  var bench = Bench("a1 a2 a3 b1 b2 b3")
+  expect recipients(bench.hand_over(adding_a_zone(), :local_quorum("a"))) == "a1 a2 a3 b1 b2 b3"
+  (first, last) = each(("a1 a2 b1 b2", "b3"), ("b1 b2 b3 a1", "a2"))
+  bench.stays_open(first)
+  expect bench.deliver(last).outcome == found(none, ["a1", "a2", "b1", "b2", "b3"])
+}
+
+test "a local handover leaves out the other zones' old replicas" {
+  var bench = Bench("a1 b1 b2")
+  expect recipients(bench.hand_over(move_of("b1 a1", "a1 b1 b2"), :local_one("a"))) == "a1 b2"
+}
+
+test "a deletion is handed over like any record" {
+  var bench = Bench("a1 a2 a3 a4")
+  bench.plant("a1 a2 a3", Record.deletion(3))
+  _ = bench.hand_over(replacing(), :quorum)
+  bench.stays_open("a1 a2 a3 a4")
+  expect bench.deliver("a4").outcome == found(Record.deletion(3), ["a1", "a2", "a3", "a4"])
+  expect bench.held_by("a4") == Record.deletion(3)
+}
+
+test "a joiner's newer record wins, and it's sent nothing to store" {
+  var bench = Bench("a1 a2 a3 a4")
+  bench.plant("a1 a2 a3", Record.deletion(3))
+  bench.plant("a4", version(5))
+  _ = bench.hand_over(replacing(), :quorum)
+  bench.stays_open("a1 a2 a3")
+  expect asks(bench.deliver("a4")) == [("a4", :send_record)]
+  expect recipients(bench.deliver("a4")) == "a1 a2 a3"
+  bench.stays_open("a1")
+  expect bench.deliver("a2").outcome == found(version(5), ["a1", "a2", "a4"])
+  expect bench.deliver("a3").is_finished and bench.in_flight.is_empty()
+}
+
+test "a key that was never written is handed over with nothing to store" {
+  var bench = Bench("a1 a2 a3 a4")
+  _ = bench.hand_over(replacing(), :quorum)
+  bench.stays_open("a1 a2")
+  expect bench.deliver("a4").outcome == found(none, ["a1", "a2", "a4"])
+  expect bench.deliver("a3").is_finished and bench.in_flight.is_empty()
+}
+
+test "with no joiners, a handover still brings the record to a quorum of what's left" {
+  var bench = Bench("a1 a2 a3 a4 a5")
+  bench.plant("a3 a4 a5", version(1))
+  _ = bench.hand_over(move_of("a5 a4 a3 a2 a1", "a1 a2 a3"), :quorum)
+  bench.stays_open("a5 a4 a3 a1")
+  expect bench.deliver("a1").outcome == found(version(1), ["a5", "a4", "a3", "a1"])
 }
