@@ -9,49 +9,77 @@ import ./scopes { Scope }
 // move, `side` says whose need it is.
 pub data Shortfall { need: Need, available: Int, side: Side? = none }
 
-// A need, and on a move the side whose replicas count toward it.
-data Quota { need: Need, side: Side? }
+// What a level needs of one side of a move, and whether each vote counts toward that.
+data Quota { need: Need, side: Side, counted: List<Bool> }
 
 pub type Ballot {
-  pub readonly scope: Scope,
   pub readonly cluster: Cluster,
+  pub readonly scope: ProofOnly<Scope>,
   pub readonly level: ProofOnly<Level>,
+  // A cluster has needs and a move has quotas, so that a cluster doesn't pay for telling sides
+  // apart.
+  needs: List<Need>,
   quotas: List<Quota>,
 }
   claim @cluster == @scope.everyone()
+  claim every quota in @quotas { quota.counted.size == @cluster.replicas().size }
   claim every names: List<Text> {
-    @is_met_by(names) == every quota in @quotas { quota.is_met_by(names, @scope) }
+    @is_met_by(names)
+      == ((every need in @needs { need.is_met_by(names, @cluster) })
+        and every quota in @quotas { quota.is_met_by(names, @cluster) })
   }
   claim any replica in @cluster.replicas() { @reaches(replica) }
-  claim every replica in @cluster.replicas() {
-    @reaches(replica) == any quota in @quotas { quota.covers(replica, @scope) }
+  claim every at, replica in @cluster.replicas() {
+    @reaches(replica)
+      == ((any need in @needs { need.covers(replica) })
+        or any quota in @quotas { quota.counted[at] })
   }
 
-pub fn Ballot.new(take scope: Scope, level: Level) -> Ballot fails LevelError {
-  claim succeeds == (old scope).accepts(level)
-  claim if succeeds { result.scope == old scope and result.level == level }
+pub fn Ballot.new(scope: Scope, level: Level) -> Ballot fails LevelError {
+  claim succeeds == scope.accepts(level)
+  claim if succeeds { result.scope == scope and result.level == level }
 
-  quotas = match scope {
-    :cluster(cluster) => quotas_in(cluster, none, level)
-    :move(move) => quotas_in_both(move, level)
-    :handover(move) => quotas_in_both(move, level) + quotas_of_joiners(move)
+  var needs = List<Need>(), quotas = List<Quota>()
+  match scope {
+    :cluster(cluster) => needs = level.needs(cluster)
+    :move(move) => quotas = quotas_in_both(move, level)
+    :handover(move) => quotas = quotas_in_both(move, level) + quotas_of_joiners(move)
   }
 
-  Ballot { cluster: scope.everyone(), scope, level: proof_only(level), quotas }
-}
-
-fn quotas_in(cluster: Cluster, side: Side?, level: Level) -> List<Quota> {
-  level.needs(cluster).map(need => Quota { need, side })
+  Ballot {
+    cluster: scope.everyone(),
+    scope: proof_only(scope),
+    level: proof_only(level),
+    needs,
+    quotas,
+  }
 }
 
 fn quotas_in_both(move: Move, level: Level) -> List<Quota> {
-  quotas_in(move.old_cluster, :old_cluster, level)
-    + quotas_in(move.new_cluster, :new_cluster, level)
+  level.needs(move.old_cluster).map(need => Quota(move, :old_cluster, need))
+    + level.needs(move.new_cluster).map(need => Quota(move, :new_cluster, need))
 }
 
 fn quotas_of_joiners(move: Move) -> List<Quota> {
   count = move.joiners().size
-  if count == 0 { [] } else { [Quota { need: Need { zone: none, count }, side: :joiners }] }
+  if count == 0 { [] } else { [Quota(move, :joiners, Need { zone: none, count })] }
+}
+
+fn Quota.new(move: Move, side: Side, need: Need) -> Quota {
+  replicas = move.replicas()
+  counted = List.filled_by(replicas.size, at => move.is_on(side, at) and need.covers(replicas[at]))
+  Quota { need, side, counted }
+}
+
+fn Quota.count(self, votes: [Bool]) -> Int {
+  require votes.size == @counted.size
+
+  var count = 0
+  for at, vote in votes {
+    if vote and @counted[at] { count += 1 }
+  }
+
+  count
 }
 
 pub fn Ballot.replicas(self) -> [Replica] { @cluster.replicas() }
@@ -61,23 +89,27 @@ pub fn Ballot.involves(self, at: Int) -> Bool {
   require 0 <= at < @replicas().size
   claim result == @reaches(@replicas()[at])
 
-  @quotas.any(quota => @counts_toward(quota, at))
+  @needs.any(need => need.covers(@replicas()[at])) or @quotas.any(quota => quota.counted[at])
 }
 
-pub fn Ballot.is_met(self, votes: [Bool]) -> Bool {
+pub inline fn Ballot.is_met(self, votes: [Bool]) -> Bool {
   require votes.size == @replicas().size
   claim result == @is_met_by(@voters(votes))
   claim if not result { @needs_more_than(votes) }
 
-  @quotas.all(quota => @count(quota, votes) >= quota.need.count)
+  @needs.all(need => @count(need, votes) >= need.count)
+    and @quotas.all(quota => quota.count(votes) >= quota.need.count)
 }
 
 pub fn Ballot.shortfalls(self, votes: [Bool]) -> List<Shortfall> {
   require votes.size == @replicas().size
 
-  @quotas
-    .map(quota => Shortfall { need: quota.need, available: @count(quota, votes), side: quota.side })
-    .filter(shortfall => shortfall.available < shortfall.need.count)
+  var shortfalls = @needs.map(need => Shortfall { need, available: @count(need, votes) })
+  for quota in @quotas {
+    shortfalls.push(Shortfall { need: quota.need, available: quota.count(votes), side: quota.side })
+  }
+
+  shortfalls.filter(shortfall => shortfall.available < shortfall.need.count)
 }
 
 // The names of the replicas whose votes are true.
@@ -100,36 +132,26 @@ pub fn Ballot.voters(self, votes: [Bool]) -> List<Text> {
   names
 }
 
-fn Ballot.count(self, quota: Quota, votes: [Bool]) -> Int {
+fn Ballot.count(self, need: Need, votes: [Bool]) -> Int {
   require votes.size == @replicas().size
   spec names = @voters(votes)
-  claim result == quota.count_among(names, @scope)
+  claim result == @replicas().count(replica => need.covers(replica) and names.has(replica.name))
 
   var count = 0
-  for at, vote in votes {
-    if vote and @counts_toward(quota, at) { count += 1 }
+  for at, replica in @replicas() {
+    if votes[at] and need.covers(replica) { count += 1 }
   }
 
   count
 }
 
-fn Ballot.counts_toward(self, quota: Quota, at: Int) -> Bool {
-  require 0 <= at < @replicas().size
-  claim result == quota.covers(@replicas()[at], @scope)
-
-  quota.need.covers(@replicas()[at]) and @scope.is_on(quota.side, at)
+spec fn Quota.count_among(self, names: [Text], replicas: [Replica]) -> Int {
+  range_list(0, replicas.size)
+    .count(at => @counted.get(at) == true and names.has(replicas[at].name))
 }
 
-spec fn Quota.covers(self, replica: Replica, scope: Scope) -> Bool {
-  @need.covers(replica) and scope.members(@side).has(replica)
-}
-
-spec fn Quota.count_among(self, names: [Text], scope: Scope) -> Int {
-  scope.members(@side).count(replica => @need.covers(replica) and names.has(replica.name))
-}
-
-spec fn Quota.is_met_by(self, names: [Text], scope: Scope) -> Bool {
-  @count_among(names, scope) >= @need.count
+spec fn Quota.is_met_by(self, names: [Text], cluster: Cluster) -> Bool {
+  @count_among(names, cluster.replicas()) >= @need.count
 }
 
 pub spec fn Ballot.is_met_by(self, names: [Text]) -> Bool {

@@ -230,15 +230,15 @@ fn Coordinator.note(edit self, step: Step) {
 
 fn Coordinator.begin_write(
   edit self,
-  take scope: Scope,
+  scope: Scope,
   key: [u8],
   take record: Record,
   level: Level,
 ) -> Step {
-  claim succeeds == (old scope).accepts(level)
+  claim succeeds == scope.accepts(level)
   claim if fails { identical(self, old self) }
   claim if succeeds {
-    @has_begun_write(old self, result, old scope, key, old record, level)
+    @has_begun_write(old self, result, scope, key, old record, level)
   }
 
   claim identical(@hints, old @hints)
@@ -248,10 +248,10 @@ fn Coordinator.begin_write(
   step
 }
 
-fn Coordinator.begin_read(edit self, take scope: Scope, key: [u8], level: Level) -> Step {
-  claim succeeds == (old scope).accepts(level)
+fn Coordinator.begin_read(edit self, scope: Scope, key: [u8], level: Level) -> Step {
+  claim succeeds == scope.accepts(level)
   claim if fails { identical(self, old self) }
-  claim if succeeds { @has_begun_read(old self, result, old scope, key, level) }
+  claim if succeeds { @has_begun_read(old self, result, scope, key, level) }
   claim identical(@hints, old @hints)
 
   (reading, step) = Read.start(@new_request(scope, key, level))
@@ -259,12 +259,7 @@ fn Coordinator.begin_read(edit self, take scope: Scope, key: [u8], level: Level)
   step
 }
 
-fn Coordinator.new_request(
-  edit self,
-  take scope: Scope,
-  key: [u8],
-  level: Level,
-) -> requests.Request {
+fn Coordinator.new_request(edit self, scope: Scope, key: [u8], level: Level) -> requests.Request {
   ballot = ballots.Ballot(scope, level)
   requests.Request(@new_id(), key, ballot)
 }

@@ -1,7 +1,7 @@
 // What a request is made on, and what its level means there.
 import ./clusters { Cluster, Replica }
 import ./levels { Level }
-import ./moves { Move, Side }
+import ./moves { Move }
 
 // A handover is a read on a move that needs every joiner too.
 pub type Scope = cluster(Cluster) | move(Move) | handover(Move)
@@ -11,28 +11,6 @@ pub fn Scope.everyone(self) -> Cluster {
   match self {
     :cluster(cluster) => cluster
     :move(move) | :handover(move) => move.everyone
-  }
-}
-
-// Whether the replica at this position is on that side of a move. A cluster has no sides.
-pub fn Scope.is_on(self, side: Side?, at: Int) -> Bool {
-  proved require 0 <= at < @everyone().replicas().size
-  claim result == @members(side).has(@everyone().replicas()[at])
-
-  match self {
-    :cluster(_) => true
-    :move(move) | :handover(move) => side is not some(wanted) or move.is_on(wanted, at)
-  }
-}
-
-pub spec fn Scope.members(self, side: Side?) -> [Replica] {
-  match self {
-    :cluster(cluster) => cluster.replicas()
-    :move(move) | :handover(move) => if side is some(wanted) {
-      move.members(wanted)
-    } else {
-      move.replicas()
-    }
   }
 }
 
