@@ -1,8 +1,9 @@
 // Follows a read to its end while replicas drop out at any point, and holds its failure against all
 // that they told it, before and after. No reply is late, since one of those can undo any failure.
-import quorum { Level, Need, Outcome, Record, Reply }
+import quorum { Level, Outcome, Record, Reply }
 import random
 import ./helpers { Bench }
+import ./model { Kind, Plan, some_of }
 
 const names: List<Text> = ["a1", "b1", "a2", "b2", "a3"]
 
@@ -19,17 +20,14 @@ fn vouchers(answers: [Reply]) -> List<Text> {
   })
 }
 
-fn count_for(need: Need, replicas: [Text]) -> Int {
-  replicas.count(name => name.starts_with(need.zone else ""))
-}
-
-fn check_failing_read(edit rng: random.Rng, level: Level) {
+fn check_failing_read(edit rng: random.Rng, plan: Plan, level: Level) {
   var bench = Bench(names.join(" "))
   for name in names {
     if rng.chance(0.9) { bench.plant(name, Record(1 + rng.below(2), "x")) }
   }
 
-  var step = bench.read(level), outcome: Outcome? = none
+  var step = plan.begin(edit bench.coordinator, "k", none, level), outcome: Outcome? = none
+  bench.in_flight.extend(step.messages)
   var answers = List<Reply>(), never_answered = List<Text>()
   while not step.is_finished {
     asked = bench.in_flight.map(message => message.to)
@@ -62,20 +60,32 @@ fn check_failing_read(edit rng: random.Rng, level: Level) {
     if outcome?.verdict is :failed(shortfalls) {
       expect not shortfalls.is_empty()
       for short in shortfalls {
-        expect count_for(short.need, vouchers(answers)) <= short.available < short.need.count
+        expect plan.count(short.side, short.need, vouchers(answers))
+          <= short.available
+          < short.need.count
       }
     }
 
     // Nor is it put off once too many replicas have dropped out without a word.
     never_answered.extend(lost.filter(gone => not answers.any(reply => reply.from == gone)))
     rest = names.filter(other => not never_answered.has(other))
-    if level.needs(bench.cluster).any(need => count_for(need, rest) < need.count) {
-      expect outcome?.is_success() == false
-    }
+    if not plan.is_met(level, rest) { expect outcome?.is_success() == false }
   }
 }
 
 test "a read only fails once its level can't be met, whenever its replicas drop out" (seed: Int) {
   var rng = random.new(seed)
-  for level in levels { check_failing_read(edit rng, level) }
+  plan = Plan { before: names, after: names, kind: :on_old }
+  for level in levels { check_failing_read(edit rng, plan, level) }
+}
+
+test "so does a read or a handover on a move" (seed: Int) {
+  var rng = random.new(seed)
+  before = some_of(edit rng, names, always: ["a1"])
+  after = some_of(edit rng, names, always: ["a2"])
+  for kind in [Kind.on_move, :handover] {
+    for level in levels {
+      check_failing_read(edit rng, Plan { before, after, kind }, level)
+    }
+  }
 }

@@ -1,0 +1,98 @@
+// Holds requests on drawn moves against the model, one reply at a time. The replicas hold nothing,
+// so each one's first answer settles it, and the model knows just when the outcome is due.
+import quorum { Coordinator, Level, MemoryReplica, Outcome, Record, Verdict }
+import random
+import ./model { Kind, Plan, some_of }
+
+const names: List<Text> = ["a1", "a2", "a3", "a4", "b1", "b2", "b3", "c1"]
+
+const levels: List<Level> = [
+  :one,
+  :at_least(4),
+  :quorum,
+  :all,
+  :local_one("c"),
+  :local_quorum("b"),
+  :each_quorum,
+  :per_zone([("b", 1), ("a", 2)]),
+]
+
+fn is_in_zones(name: Str, level: Level) -> Bool {
+  match level {
+    :one | :at_least(_) | :quorum | :all | :each_quorum => true
+    :local_one(zone) | :local_quorum(zone) => name.starts_with(zone)
+    :per_zone(counts) => counts.any(wanted => name.starts_with(wanted.0))
+  }
+}
+
+fn check_request(edit rng: random.Rng, plan: Plan, writes: Record?, level: Level) {
+  var coordinator = Coordinator(1)
+  if not plan.accepts(level) {
+    expect plan.begin(edit coordinator, "k", writes, level) fails :too_few_replicas(_)
+    expect coordinator.unfinished().is_empty()
+    return
+  }
+
+  start = plan.begin(edit coordinator, "k", writes, level)
+  asked = plan.everyone().filter(name => {
+    writes is not none
+      or is_in_zones(name, level)
+      or (plan.kind is :handover and plan.joiners().has(name))
+  })
+
+  expect start.messages.map(message => message.to) == asked
+
+  var waiting = copy start.messages, answered = List<Text>(), hinted = List<Text>()
+  var has_outcome = false
+  rng.shuffle(edit waiting)
+  while waiting.pop() is some(message) {
+    step = match rng.below(12) {
+      0 => {
+        waiting.clear()
+        coordinator.time_out(start.request)
+      }
+      1..=2 => coordinator.receive(message.reply(:failed))
+      else => {
+        answered.push(message.to)
+        var replica = MemoryReplica()
+        coordinator.receive(replica.handle(message))
+      }
+    }
+
+    shortfalls = plan.shortfalls(level, answered + waiting.map(other => other.to))
+    verdict: Verdict? = if plan.is_met(level, answered) {
+      if writes is none { Verdict.read(none) } else { Verdict.written }
+    } else if shortfalls.is_empty() {
+      none
+    } else {
+      Verdict.failed(shortfalls)
+    }
+
+    if verdict is some(due) and not has_outcome {
+      confirmed = asked.filter(name => answered.has(name))
+      expect step.outcome == Outcome { verdict: due, confirmed }
+      has_outcome = true
+    } else {
+      expect step.outcome is none
+    }
+
+    expect step.messages.is_empty() and step.is_finished == waiting.is_empty()
+    hinted.extend(step.hints.map(hint => hint.to))
+  }
+
+  expect has_outcome
+  expect hinted.sorted()
+    == asked.filter(name => writes is not none and not answered.has(name)).sorted()
+}
+
+test "a request on any move asks, ends and leaves hints just as the model says" (seed: Int) {
+  var rng = random.new(seed)
+  before = some_of(edit rng, names, always: [names[rng.below(names.size)]])
+  after = some_of(edit rng, names, always: [names[rng.below(names.size)]])
+  for level in levels {
+    check_request(edit rng, Plan { before, after, kind: :on_move }, Record(1, "x"), level)
+    for kind in Kind.all {
+      check_request(edit rng, Plan { before, after, kind }, none, level)
+    }
+  }
+}
