@@ -1,11 +1,12 @@
 // Three coordinators share seven replicas over a network that loses, repeats and reorders messages.
 // Every outcome is checked against what the replicas really hold, by a model of the levels that
-// shares no code with the package.
+// shares no code with the package. In a world with a move, requests on the move and on both of its
+// clusters all overlap.
 import quorum {
   Coordinator, Hint, Level, MemoryReplica, Message, Outcome, Record, Reply, RequestId, Step,
 }
 import random
-import ./helpers { cluster_of }
+import ./model { Kind, Plan, some_of }
 
 const names: List<Text> = ["a1", "b1", "a2", "c1", "b2", "a3", "b3"]
 
@@ -20,24 +21,13 @@ const levels: List<Level> = [
   :per_zone([("a", 1), ("b", 3)]),
 ]
 
-fn meets(level: Level, voters: [Text]) -> Bool {
-  a = voters.count(name => name.starts_with("a"))
-  b = voters.count(name => name.starts_with("b"))
-  match level {
-    :one => voters.size >= 1
-    :at_least(_) => voters.size >= 3
-    :quorum => voters.size >= 4
-    :all => voters.size == 7
-    :local_one(_) => b >= 1
-    :local_quorum(_) => a >= 2
-    :each_quorum => a >= 2 and b >= 2 and voters.has("c1")
-    :per_zone(_) => a >= 1 and b == 3
-  }
-}
-
 fn rank(record: Record?) -> (Int, Bool, u64, u64) {
   print = record?.fingerprint else return (-1, false, 0, 0)
   (print.version, print.is_deletion, print.hash_high, print.hash_low)
+}
+
+fn newer_of(a: Record?, b: Record?) -> Record? {
+  if rank(a) >= rank(b) { a } else { b }
 }
 
 // A request as its client sees it.
@@ -45,6 +35,7 @@ data Call {
   owner: Int,
   key: u8,
   level: Level,
+  plan: Plan,
   writes: Record?,
   // What each replica held when it began, and the newest result at :quorum or :all by then.
   held_at_start: Map<Text, Record?>,
@@ -61,6 +52,9 @@ data Flight { owner: Int, number: Int, packet: Packet }
 
 type World {
   rng: random.Rng,
+  before: List<Text> = names,
+  after: List<Text> = names,
+  kinds: List<Kind> = [:on_old],
   coordinators: List<Coordinator>,
   saved_hints: List<List<Hint>> = [[], [], []],
   replicas: Map<Text, MemoryReplica>,
@@ -68,8 +62,10 @@ type World {
   calls: Map<RequestId, Call> = Map(),
   counter: Int = 10,
   attempted: List<(u8, Record)> = [],
-  finished_writes: List<(u8, Record)> = [],
-  agreed: [Record?; 2] = [none, none],
+  finished_writes: List<Call> = [],
+  // For each key, the newest result at :quorum or :all that each cluster has to remember.
+  agreed_in_old: [Record?; 2] = [none, none],
+  agreed_in_new: [Record?; 2] = [none, none],
   successes: Int = 0,
   failures: Int = 0,
 }
@@ -82,6 +78,14 @@ fn World.new(seed: Int) -> World {
   }
 }
 
+fn World.with_move(seed: Int) -> World {
+  var world = World(seed)
+  world.before = some_of(edit world.rng, names, always: [names[world.rng.below(names.size)]])
+  world.after = some_of(edit world.rng, names, always: [names[world.rng.below(names.size)]])
+  world.kinds = copy Kind.all
+  world
+}
+
 fn World.held(self, name: Str, key: u8) -> Record? { @replicas[name].get([key]) }
 
 fn World.fresh_number(edit self) -> Int {
@@ -92,28 +96,32 @@ fn World.fresh_number(edit self) -> Int {
 fn World.begin_call(edit self) {
   owner = @rng.below(3)
   key = u8(@rng.below(2))
-  level = if @rng.chance(0.5) { Level.quorum } else { levels[@rng.below(levels.size)] }
+  var plan = Plan { before: @before, after: @after, kind: @kinds[@rng.below(@kinds.size)] }
+  @rng.shuffle(edit plan.before)
+  @rng.shuffle(edit plan.after)
+  accepted = levels.filter(level => plan.accepts(level))
+  level = if @rng.chance(0.5) { Level.quorum } else { accepted[@rng.below(accepted.size)] }
 
   // Versions mostly rise, but often tie or come out of order.
   version = @attempted.size + @rng.below(4)
   writes: Record? = match @rng.below(8) {
+    _ if plan.kind is :handover => none
     0 => Record.deletion(version)
     1..=3 => Record(version, "{@fresh_number()}")
     else => none
   }
 
-  var order = copy names
-  @rng.shuffle(edit order)
-  cluster = cluster_of(order.join(" "))
-  step = if writes is some(record) {
-    @attempted.push((key, record))
-    @coordinators[owner].write(cluster, [key], record, level)
-  } else {
-    @coordinators[owner].read(cluster, [key], level)
+  if writes is some(record) { @attempted.push((key, record)) }
+  step = plan.begin(edit @coordinators[owner], [key], writes, level)
+
+  agreed_at_start = match plan.kind {
+    :on_old => @agreed_in_old[key]
+    :on_new => @agreed_in_new[key]
+    :on_move | :handover => newer_of(@agreed_in_old[key], @agreed_in_new[key])
   }
 
   held_at_start = Map.of(names, name => (name, @held(name, key)))
-  call = Call { owner, key, level, writes, held_at_start, agreed_at_start: @agreed[key] }
+  call = Call { owner, key, level, plan, writes, held_at_start, agreed_at_start }
   expect @calls.put(step.request, call) is none
   @follow(owner, step)
 }
@@ -138,7 +146,7 @@ fn World.follow(edit self, owner: Int, step: Step) {
 
   if step.is_finished and @calls.swap_remove(step.request) is some(call) {
     expect call.has_outcome
-    if call.writes is some(record) { @finished_writes.push((call.key, record)) }
+    if call.writes is not none { @finished_writes.push(call) }
   }
 }
 
@@ -147,7 +155,7 @@ fn World.check(edit self, call: Call, outcome: Outcome) {
   result = match outcome.verdict {
     :failed(shortfalls) => {
       expect not shortfalls.is_empty()
-      expect not meets(call.level, names.filter(name => not call.given_up.has(name)))
+      expect not call.plan.is_met(call.level, names.filter(name => not call.given_up.has(name)))
       @failures += 1
       return
     }
@@ -162,10 +170,12 @@ fn World.check(edit self, call: Call, outcome: Outcome) {
   }
 
   expect Set.of(outcome.confirmed).size == outcome.confirmed.size
-  expect meets(call.level, outcome.confirmed)
+  expect call.plan.is_met(call.level, outcome.confirmed)
   for name in outcome.confirmed { expect rank(@held(name, call.key)) >= rank(result) }
-  if call.level is :quorum | :all and rank(result) > rank(@agreed[call.key]) {
-    @agreed[call.key] = result
+  if call.level is :quorum | :all {
+    key = call.key
+    if call.plan.kind is not :on_new { @agreed_in_old[key] = newer_of(@agreed_in_old[key], result) }
+    if call.plan.kind is not :on_old { @agreed_in_new[key] = newer_of(@agreed_in_new[key], result) }
   }
 
   @successes += 1
@@ -249,8 +259,8 @@ fn World.heal(edit self) {
     expect coordinator.unfinished().is_empty() and coordinator.hints.all().is_empty()
   }
 
-  for (key, record) in @finished_writes {
-    for name in names { expect rank(@held(name, key)) >= rank(record) }
+  for call in @finished_writes {
+    for name in call.plan.everyone() { expect rank(@held(name, call.key)) >= rank(call.writes) }
   }
 }
 
@@ -265,15 +275,24 @@ test "every rule holds while coordinators overlap on a faulty network" (
   world.heal()
 }
 
+test "every rule holds on a move too, and between it and its clusters" (
+  seed: Int,
+  faults: Percent,
+) {
+  var world = World.with_move(seed)
+  world.run(600, F64(faults) / 100.0)
+  world.heal()
+}
+
 test "a long run has plenty of both successes and failures" {
-  var world = World(1)
+  var world = each(World(1), World.with_move(1))
   world.run(30_000, 0.15)
   world.heal()
   expect world.successes > 300 and world.failures > 100
 }
 
 test "without faults, no request fails" {
-  var world = World(2)
+  var world = each(World(2), World.with_move(2))
   world.run(10_000, 0.0)
   world.heal()
   expect world.successes > 300 and world.failures == 0
