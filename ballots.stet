@@ -2,15 +2,13 @@
 // order, so no replica can be counted twice.
 import ./clusters { Cluster, Replica }
 import ./levels { Level, LevelError, Need }
-import ./moves { Move, Side }
+import ./moves { Side }
+import ./quotas { Quota, count_members, for_both_clusters, for_handover }
 import ./scopes { Scope }
 
 // A need that can't be met, and how many of its replicas had confirmed or still could have. On a
 // move, `side` says whose need it is.
 pub data Shortfall { need: Need, available: Int, side: Side? = none }
-
-// What a level needs of one side of a move, and whether each vote counts toward that.
-data Quota { need: Need, side: Side, counted: List<Bool> }
 
 pub type Ballot {
   pub readonly cluster: Cluster,
@@ -22,17 +20,17 @@ pub type Ballot {
   quotas: List<Quota>,
 }
   claim @cluster == @scope.everyone()
-  claim every quota in @quotas { quota.counted.size == @cluster.replicas().size }
+  claim every quota in @quotas { quota.move.everyone == @cluster }
   claim every names: List<Text> {
     @is_met_by(names)
       == ((every need in @needs { need.is_met_by(names, @cluster) })
-        and every quota in @quotas { quota.is_met_by(names, @cluster) })
+        and every quota in @quotas { quota.is_met_by(names) })
   }
   claim any replica in @cluster.replicas() { @reaches(replica) }
-  claim every at, replica in @cluster.replicas() {
+  claim every replica in @cluster.replicas() {
     @reaches(replica)
       == ((any need in @needs { need.covers(replica) })
-        or any quota in @quotas { quota.counted[at] })
+        or any quota in @quotas { quota.covers(replica) })
   }
 
 pub fn Ballot.new(scope: Scope, level: Level) -> Ballot fails LevelError {
@@ -42,8 +40,8 @@ pub fn Ballot.new(scope: Scope, level: Level) -> Ballot fails LevelError {
   var needs = List<Need>(), quotas = List<Quota>()
   match scope {
     :cluster(cluster) => needs = level.needs(cluster)
-    :move(move) => quotas = quotas_in_both(move, level)
-    :handover(move) => quotas = quotas_in_both(move, level) + quotas_of_joiners(move)
+    :move(move) => quotas = for_both_clusters(move, level)
+    :handover(move) => quotas = for_handover(move, level)
   }
 
   Ballot {
@@ -53,33 +51,6 @@ pub fn Ballot.new(scope: Scope, level: Level) -> Ballot fails LevelError {
     needs,
     quotas,
   }
-}
-
-fn quotas_in_both(move: Move, level: Level) -> List<Quota> {
-  level.needs(move.old_cluster).map(need => Quota(move, :old_cluster, need))
-    + level.needs(move.new_cluster).map(need => Quota(move, :new_cluster, need))
-}
-
-fn quotas_of_joiners(move: Move) -> List<Quota> {
-  count = move.joiners().size
-  if count == 0 { [] } else { [Quota(move, :joiners, Need { zone: none, count })] }
-}
-
-fn Quota.new(move: Move, side: Side, need: Need) -> Quota {
-  replicas = move.replicas()
-  counted = List.filled_by(replicas.size, at => move.is_on(side, at) and need.covers(replicas[at]))
-  Quota { need, side, counted }
-}
-
-fn Quota.count(self, votes: [Bool]) -> Int {
-  require votes.size == @counted.size
-
-  var count = 0
-  for at, vote in votes {
-    if vote and @counted[at] { count += 1 }
-  }
-
-  count
 }
 
 pub fn Ballot.replicas(self) -> [Replica] { @cluster.replicas() }
@@ -97,8 +68,19 @@ pub inline fn Ballot.is_met(self, votes: [Bool]) -> Bool {
   claim result == @is_met_by(@voters(votes))
   claim if not result { @needs_more_than(votes) }
 
+  spec voters = @voters(votes)
+  prove every names: List<Text> {
+    if @is_met_by(names) and not @is_met_by(voters) {
+      any replica in @replicas() {
+        names.has(replica.name) and @reaches(replica) and not voters.has(replica.name)
+      }
+    }
+  } by {
+    one_is_missing(self, names, voters)
+  }
+
   @needs.all(need => @count(need, votes) >= need.count)
-    and @quotas.all(quota => quota.count(votes) >= quota.need.count)
+    and @quotas.all(quota => @count_side(quota, votes) >= quota.need.count)
 }
 
 pub fn Ballot.shortfalls(self, votes: [Bool]) -> List<Shortfall> {
@@ -106,7 +88,8 @@ pub fn Ballot.shortfalls(self, votes: [Bool]) -> List<Shortfall> {
 
   var shortfalls = @needs.map(need => Shortfall { need, available: @count(need, votes) })
   for quota in @quotas {
-    shortfalls.push(Shortfall { need: quota.need, available: quota.count(votes), side: quota.side })
+    available = @count_side(quota, votes)
+    shortfalls.push(Shortfall { need: quota.need, available, side: quota.side })
   }
 
   shortfalls.filter(shortfall => shortfall.available < shortfall.need.count)
@@ -145,13 +128,21 @@ fn Ballot.count(self, need: Need, votes: [Bool]) -> Int {
   count
 }
 
-spec fn Quota.count_among(self, names: [Text], replicas: [Replica]) -> Int {
-  range_list(0, replicas.size)
-    .count(at => @counted.get(at) == true and names.has(replicas[at].name))
-}
+fn Ballot.count_side(self, quota: Quota, votes: [Bool]) -> Int {
+  proved require votes.size == @replicas().size and quota.move.everyone == @cluster
+  spec names = @voters(votes)
+  claim result == quota.count_among(names)
 
-spec fn Quota.is_met_by(self, names: [Text], cluster: Cluster) -> Bool {
-  @count_among(names, cluster.replicas()) >= @need.count
+  var count = 0
+  for at, vote in votes {
+    invariant count
+      == @replicas()[..at].count(replica => quota.covers(replica) and names.has(replica.name))
+
+    if vote and quota.counted[at] { count += 1 }
+  }
+
+  proof count_members(quota, names)
+  count
 }
 
 pub spec fn Ballot.is_met_by(self, names: [Text]) -> Bool {
@@ -172,6 +163,29 @@ pub spec fn Ballot.needs_more_than(self, votes: [Bool]) -> Bool {
       any at, replica in @replicas() {
         names.has(replica.name) and @reaches(replica) and votes.get(at) == false
       }
+    }
+  }
+}
+
+// Voters who fall short lack someone from each set of replicas that would meet the level.
+proof fn one_is_missing(ballot: Ballot, names: [Text], voters: [Text]) {
+  require ballot.is_met_by(names) and not ballot.is_met_by(voters)
+  claim any replica in ballot.replicas() {
+    names.has(replica.name) and ballot.reaches(replica) and not voters.has(replica.name)
+  }
+
+  if ballot.quotas.first_where(quota => not quota.is_met_by(voters)) is some(quota) {
+    prove quota.is_met_by(names)
+    count_members(quota, names)
+    count_members(quota, voters)
+    prove any replica in ballot.replicas() {
+      names.has(replica.name) and quota.covers(replica) and not voters.has(replica.name)
+    }
+  } else if ballot.needs.first_where(need => not need.is_met_by(voters, ballot.cluster))
+      is some(need) {
+    prove need.is_met_by(names, ballot.cluster)
+    prove any replica in ballot.replicas() {
+      names.has(replica.name) and need.covers(replica) and not voters.has(replica.name)
     }
   }
 }

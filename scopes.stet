@@ -14,6 +14,14 @@ pub fn Scope.everyone(self) -> Cluster {
   }
 }
 
+// The clusters in which a request has to meet its level.
+pub spec fn Scope.clusters(self) -> [Cluster] {
+  match self {
+    :cluster(cluster) => [cluster]
+    :move(move) | :handover(move) => [move.old_cluster, move.new_cluster]
+  }
+}
+
 pub spec fn Scope.accepts(self, level: Level) -> Bool {
   match self {
     :cluster(cluster) => level.suits(cluster)
