@@ -184,8 +184,5 @@ proof fn one_is_missing(ballot: Ballot, names: [Text], voters: [Text]) {
   } else if ballot.needs.first_where(need => not need.is_met_by(voters, ballot.cluster))
       is some(need) {
     prove need.is_met_by(names, ballot.cluster)
-    prove any replica in ballot.replicas() {
-      names.has(replica.name) and need.covers(replica) and not voters.has(replica.name)
-    }
   }
 }

@@ -118,7 +118,10 @@ pub proof fn handover_carries_write(
   require is_bridged(write, handover, later, move)
   claim outcome.verdict is :read(found) and not is_older(found?.fingerprint, record.fingerprint)
 
+  // The handover overlaps the write in the old cluster.
   quorums_on_a_move_overlap(handover, write, move)
+
+  // It overlaps the read in the new one.
   quorums_on_a_move_overlap(later, handover, move)
   read_sees_earlier_write(write, written, record, handover, carried)
   read_sees_earlier_read(handover, carried, later, outcome)
@@ -142,7 +145,10 @@ pub proof fn handover_carries_read(
     and second.verdict is :read(after)
     and not is_older(after?.fingerprint, before?.fingerprint)
 
+  // The handover overlaps the first read in the old cluster.
   quorums_on_a_move_overlap(handover, earlier, move)
+
+  // It overlaps the second in the new one.
   quorums_on_a_move_overlap(later, handover, move)
   read_sees_earlier_read(earlier, first, handover, carried)
   read_sees_earlier_read(handover, carried, later, second)
@@ -228,7 +234,6 @@ proof fn share_a_replica(a: Request, a_names: [Text], b: Request, b_names: [Text
       }
     }
   } by {
-    prove a.ballot.level.is_met_by(a_names, first) and b.ballot.level.is_met_by(b_names, second)
     order_is_ignored(b.ballot.level, b_names, second, first)
     voters_overlap(a.ballot.level, a_names, b.ballot.level, b_names, first)
   }
