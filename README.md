@@ -1,5 +1,5 @@
 # quorum
-The logic between one request and several copies of the data. You name the replicas and their zones, choose how many must answer, and feed in replies and timeouts. It gives back messages to send, and an outcome that lists who confirmed. It compares fingerprints, repairs stale replicas, and keeps missed writes as hints. It has no network, disk or clock, so it works with any of yours.
+The logic between one request and several copies of the data. You name the replicas and their zones, choose how many must answer, and feed in replies and timeouts. It gives back messages to send, and an outcome that lists who confirmed. It compares fingerprints, repairs stale replicas, keeps missed writes as hints, and lets you replace, add and remove replicas while requests go on. It has no network, disk or clock, so it works with any of yours.
 
 Add it with `stet add PATH_TO_THIS_FOLDER you/quorum`.
 
@@ -78,28 +78,115 @@ demo/main.stet is a longer one, with two zones and a read repair.
 - **A replica with its own storage** calls `Response.to(message.ask, held)`, stores `save` durably if there is one, and then sends `message.reply(answer)`. It has to keep deletions, and to do those steps for one key at a time.
 - `Message`, `Reply`, `Hint`, `Record` and `Fingerprint` work with `bytes.encode` and `bytes.try_decode`. Their bytes stay the same from one release to the next: saved/ records their types, and tests/layout.tests has samples. They have no checksum, so add your own. A damaged record can pass for a newer one, and reads would then copy it to the other replicas.
 
+## Replacing, adding and removing replicas
+Don't just change a cluster's list, or a quorum read can miss a quorum write. Go through a `Move(old, new)`, whose clusters may share all, some or none of their replicas. One that's only in the new cluster is a *joiner*. A move is refused if a name has different zones in the two.
+
+- **`write_on_move` and `read_on_move`** work like `write` and `read`, with the replicas of both clusters: the old one's in order, and then the joiners. The level has to be met in each cluster, and is refused if either would refuse it. A replica that's in both counts in both.
+- **`hand_over`** carries one key to the new cluster. It's a read on the move that also asks every joiner, whatever its zone, and only succeeds once they have all confirmed too. It needs no more of the old replicas than its level does, so a dead one can be replaced. It leaves no hints, may overlap other requests, and may be repeated.
+- **A shortfall's `side`** is `:old_cluster`, `:new_cluster` or `:joiners`, and a failure lists them in that order. On a cluster it's none. A pattern that names just `need` and `available` now has to end in `..`.
+
+Replicas get no new kind of message, so they can run an earlier release.
+
+1. **Switch every coordinator to the move,** and let the requests on the old cluster finish. Those are the ones that `unfinished()` listed as you switched. If a replica is dead, list it last in the old cluster, or answer for it with `:failed`, so that reads don't wait for its record.
+2. **Hand over every key,** and retry each failure until it succeeds.
+   - **Get the keys from the old replicas' storage,** once step 1 is done everywhere, and include the deleted ones. One replica's list isn't enough, since it may have missed a write. Combine those of enough replicas to meet the handover's level in the old cluster, such as two of three for `:quorum`. A `MemoryReplica` has `keys()`.
+   - **Use `:quorum`** if you write and read at `:quorum` or `:each_quorum`, and `:each_quorum` if you rely on `:local_quorum`. In general the level has to overlap your writes' in the old cluster, and your reads' in the new (see below). For writes at `:one` only `:all` does, which a dead replica rules out, so deliver the others' hints first, and expect to lose a write that only it has.
+3. **Switch every coordinator to the new cluster.** Once the requests on the move have finished, turn off the replicas that left, and call `hints.drop(name)` for each on every coordinator. Delete their saved hints too. That drops the hints for all keys, so wait if the replica is still in another of your clusters. Finish this step before you begin another move.
+
+**You can abandon a move until the first coordinator switches to the new cluster.** Switch back to the old one, let the requests on the move finish, and drop the joiners' hints. If you try again later, hand over every key again. Once a request has been made on the new cluster, the old one may lack a write, and the only way back is another move.
+
+**A wiped replica has to come back as a joiner, under a new name.** It must never answer to its old one, or it would count toward levels without the writes that it had confirmed. If a joiner is wiped, abandon the move and begin another with its new name.
+
+This replaces c, which is dead, with d. To try it, use `stet run replace/main.stet`.
+
+```stet
+import you/quorum { Cluster, Coordinator, MemoryReplica, Move, Outcome, Record, Replica, Step }
+
+// Stands in for your network. The replica named `down` can't be reached.
+type Network { replicas: Map<Text, MemoryReplica>, down: Text }
+
+fn Network.run(edit self, edit coordinator: Coordinator, take first: Step) -> Outcome {
+  var queue = first.messages, outcome: Outcome? = none
+  while queue.pop() is some(message) {
+    is_down = message.to == @down
+    reply = if is_down { message.reply(:failed) } else { @replicas[message.to].handle(message) }
+    step = coordinator.receive(reply)
+    queue.extend(step.messages)
+    outcome = outcome else step.outcome
+  }
+
+  outcome else panic("a request has an outcome once all of its messages are answered")
+}
+
+fn cluster_of(names: Str) -> Cluster {
+  Cluster(names.words().map(name => Replica { name, zone: "east" }))
+}
+
+fn main() {
+  var coordinator = Coordinator(session: Random.below(Int.max_value()))
+  var network = Network { replicas: Map(), down: "b" }
+  for name in "a b c d".words() { network.replicas[name] = MemoryReplica() }
+
+  // b misses a write. Then it's back, but c dies.
+  before = cluster_of("a b c")
+  write = coordinator.write(before, "color", Record(version: 2, value: "blue"), :quorum)
+  _ = network.run(edit coordinator, write)
+  network.down = "c"
+
+  // 1. From here on, requests are made on the move.
+  after = cluster_of("a b d")
+  move = Move(before, after)
+  during = coordinator.write_on_move(move, "shape", Record(version: 1, value: "round"), :quorum)
+  _ = network.run(edit coordinator, during)
+
+  // 2. Hand over the keys of most of the old replicas. A real program would pause before a retry.
+  var keys = Set.of(network.replicas["a"].keys() + network.replicas["b"].keys())
+  while not keys.is_empty() {
+    for key in keys.keys() {
+      handover = coordinator.hand_over(move, key, :quorum)
+      if network.run(edit coordinator, handover).is_success() { keys.swap_remove(key) }
+    }
+  }
+
+  // 3. From here on, requests are made on the new cluster.
+  coordinator.hints.drop("c")
+
+  // The write is safe, even without a, the last of the two that had confirmed it.
+  network.down = "a"
+  read = coordinator.read(after, "color", :quorum)
+  outcome = network.run(edit coordinator, read)
+  if outcome.verdict is :read(record) and record?.value() is some(value) {
+    Console.print("{value.utf8_lossy()}, from {outcome.confirmed.join(", ")}")  // blue, from b, d
+  }
+}
+```
+
 ## What's proved
+All of this holds on a cluster, on a move and for handovers, which count as reads.
+
 **Success**
-- A request only succeeds if the replicas that it lists are distinct, are in its cluster, and are as many as its level needs in each zone that it names.
+- A request only succeeds if the replicas that it lists are distinct, are in its cluster or move, and are as many as its level needs in each zone that it names. On a move that's so in both clusters, and a handover also lists every joiner.
 - Each of them is listed because of its own reply to that request and key, so a hint never counts. That reply showed it to hold the record that was written or read, or a newer one.
 - A write that succeeds is `:superseded` just if a replica has shown it a newer record, and names the newest that it was shown.
 - A read's record is the newest that its replicas had sent it, and each listed replica also reported holding nothing newer.
-- So a read is never older than a write or a read of that key that succeeded before it began, if they have the same replicas and their levels overlap. Levels overlap if they need more replicas between them than the cluster has, or than one zone has (overlap.stet). These always do:
+- So a read is never older than a write or a read of that key that succeeded before it began, if they share a cluster, in any order, and their levels overlap in it. A request on a move has both of its clusters. Levels overlap if they need more replicas between them than the cluster has, or than one zone has (overlap.stet). These always do:
   - `:all` with any level
   - `:quorum` or `:each_quorum` with either of them
   - `:local_quorum` with itself in one zone, or with `:each_quorum`
   - `:at_least` counts that add up to more than the cluster
+- In particular, a quorum read is never older than an earlier quorum write or read, if one is on a move and the other is on that move or either of its clusters. Nor is one on the new cluster older than one on the old, if a quorum handover of the key began and succeeded between them.
 
 **Failing and finishing**
-- A level is refused just when it asks for nobody, overall or in a zone that it names, or for more replicas than there are. A refusal changes nothing.
-- A request only fails if every set of replicas that would meet its level includes an absent one. A replica is only absent if it owed the request an answer, and then timed out, failed, didn't store the write, or had lost the record that it had reported.
+- A level is refused just when it asks for nobody, overall or in a zone that it names, or for more replicas than there are, in either cluster if it's on a move. A refusal changes nothing.
+- A move is refused just when a name has different zones in its two clusters. Its order is the old cluster's, and then the joiners as the new one lists them.
+- A request only fails if every set of replicas that would meet its level includes an absent one. For a handover, such a set has every joiner in it. A replica is only absent if it owed the request an answer, and then timed out, failed, didn't store the write, or had lost the record that it had reported.
 - No request gets two outcomes, or finishes without one.
 - A request only goes on while a replica owes it the answer to a message that it sent. A write finishes by its first timeout, and a read by as many timeouts as it has replicas. A read never sends the same message twice, so replies can't keep restarting its timer unless they keep bringing newer records.
-- `write`, `read`, `receive`, `time_out` and `deliver_hints` never loop forever or panic, given enough memory. The one exception is the `panic` that `stet add` mentions, which stops a coordinator that has used all 2^63 of its request ids.
+- `write`, `read`, `write_on_move`, `read_on_move`, `hand_over`, `receive`, `time_out` and `deliver_hints` never loop forever or panic, given enough memory. The one exception is the `panic` that `stet add` mentions, which stops a coordinator that has used all 2^63 of its request ids.
 
 **Messages and repairs**
 - A write sends its own key and record to every replica, once.
-- A read asks just the replicas in its level's zones, the first for its record and the rest for fingerprints. After that it only asks for a record that's newer than any it has, and only repairs a replica that has shown an older record, with the newest that a replica has sent it.
+- A read asks just the replicas in its level's zones, and a handover those and the joiners, the first for its record and the rest for fingerprints. After that it only asks for a record that's newer than any it has, and only repairs a replica that has shown an older record, with the newest that a replica has sent it.
 - Even after its outcome, a read only finishes once each of those replicas is absent, or has said that it holds the newest record that the read was sent, or a newer one.
 - `Response.to` saves a record just if it's newer than the one held, and no message takes a `MemoryReplica` back to an older one.
 - A record gives back the version and value that it was made with. Every message, reply, hint, record and fingerprint decodes to what was encoded.
@@ -109,13 +196,13 @@ demo/main.stet is a longer one, with two zones and a read repair.
 - The coordinator only makes a hint from a write's own key and record, for a replica that timed out or answered without that record, and lists it in the step. `hints.all()` gives just the hints that are kept.
 - A delivery sends a replica's hints as they're kept, each once, up to its limit. Delivering them all to a `MemoryReplica` gives it every write that it missed, or a newer one, and leaves it no hints.
 
-**Where the proofs stop.** They take it that replies are truthful, that a replica never loses what it has confirmed, that each coordinator has its own session, and that you call `time_out` when a timer fires. They don't cover your network, your storage or the saving of hints. So a quorum read can miss a quorum write if you wipe a replica, or swap in a new one, and let it answer before you've copied the data to it. Two values with one version are told apart by 128 bits of SHA-256.
+**Where the proofs stop.** They take it that replies are truthful, that a replica never loses what it has confirmed, that each coordinator has its own session, and that you call `time_out` when a timer fires. They don't cover your network, your storage or the saving of hints. So a quorum read can miss a quorum write if a wiped replica answers to its old name, or you change a cluster without a move. Nor do they cover a move's three steps: it's up to you to switch every coordinator, and to find every key. Two values with one version are told apart by 128 bits of SHA-256.
 
 ## What's only tested
-- That an outcome comes as soon as it can, that a read doesn't fail while it could still succeed, and which shortfalls and replicas a failure lists.
+- That an outcome comes as soon as it can, that a read doesn't fail while it could still succeed, which shortfalls and replicas a failure lists, and each shortfall's side and place in the list.
 - That replicas which agree cost a single request for the record.
 - That `hints.count` is exact, that a small delivery fills its limit, and that every hint gets its turn while others come, go and are refused.
 - That no other levels overlap, by trying every split of some small clusters.
 - That a fingerprint holds its value's SHA-256, that the greater hash wins a tie, and that the encoded bytes haven't changed. Every build also checks the encoded types against saved/.
 
-tests/network.tests checks every outcome against what the replicas really hold, while three coordinators overlap and restart on a network that loses, repeats and reorders messages.
+tests/network.tests checks every outcome against what the replicas really hold, while three coordinators overlap and restart on a network that loses, repeats and reorders messages. It also overlaps requests on a move with those on both of its clusters.

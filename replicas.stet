@@ -39,6 +39,13 @@ pub fn MemoryReplica.new() -> MemoryReplica { MemoryReplica { records: Map() } }
 
 pub fn MemoryReplica.get(self, key: [u8]) -> read Record? { @records.get(key) }
 
+// Every key that it holds a record for, including those that were deleted.
+pub fn MemoryReplica.keys(self) -> List<List<u8>> {
+  claim every key: List<u8> { result.has(key) == (@get(key) is not none) }
+
+  @records.keys()
+}
+
 pub fn MemoryReplica.handle(edit self, message: Message) -> Reply {
   // No message loses a key, or takes one back to an earlier version.
   claim every key: List<u8> {

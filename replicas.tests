@@ -29,6 +29,13 @@ test "a late repair leaves a newer value or deletion alone, and says what's ther
   expect replica.get("k") == newer
 }
 
+test "a replica lists a key that was deleted, so that the deletion can be handed over" {
+  var replica = MemoryReplica()
+  expect replica.keys().is_empty()
+  _ = replica.ask(:store(Record.deletion(1)))
+  expect replica.keys() == [copy "k".bytes]
+}
+
 type Version = Int where 0 <= it <= 2
 
 test "replicas agree whatever order the writes come in" (writes: List<(Version, u8?)>) {

@@ -1,0 +1,60 @@
+// The example of a move in README.md, which main.tests keeps the same as this.
+import quorum { Cluster, Coordinator, MemoryReplica, Move, Outcome, Record, Replica, Step }
+
+// Stands in for your network. The replica named `down` can't be reached.
+type Network { replicas: Map<Text, MemoryReplica>, down: Text }
+
+fn Network.run(edit self, edit coordinator: Coordinator, take first: Step) -> Outcome {
+  var queue = first.messages, outcome: Outcome? = none
+  while queue.pop() is some(message) {
+    is_down = message.to == @down
+    reply = if is_down { message.reply(:failed) } else { @replicas[message.to].handle(message) }
+    step = coordinator.receive(reply)
+    queue.extend(step.messages)
+    outcome = outcome else step.outcome
+  }
+
+  outcome else panic("a request has an outcome once all of its messages are answered")
+}
+
+fn cluster_of(names: Str) -> Cluster {
+  Cluster(names.words().map(name => Replica { name, zone: "east" }))
+}
+
+fn main() {
+  var coordinator = Coordinator(session: Random.below(Int.max_value()))
+  var network = Network { replicas: Map(), down: "b" }
+  for name in "a b c d".words() { network.replicas[name] = MemoryReplica() }
+
+  // b misses a write. Then it's back, but c dies.
+  before = cluster_of("a b c")
+  write = coordinator.write(before, "color", Record(version: 2, value: "blue"), :quorum)
+  _ = network.run(edit coordinator, write)
+  network.down = "c"
+
+  // 1. From here on, requests are made on the move.
+  after = cluster_of("a b d")
+  move = Move(before, after)
+  during = coordinator.write_on_move(move, "shape", Record(version: 1, value: "round"), :quorum)
+  _ = network.run(edit coordinator, during)
+
+  // 2. Hand over the keys of most of the old replicas. A real program would pause before a retry.
+  var keys = Set.of(network.replicas["a"].keys() + network.replicas["b"].keys())
+  while not keys.is_empty() {
+    for key in keys.keys() {
+      handover = coordinator.hand_over(move, key, :quorum)
+      if network.run(edit coordinator, handover).is_success() { keys.swap_remove(key) }
+    }
+  }
+
+  // 3. From here on, requests are made on the new cluster.
+  coordinator.hints.drop("c")
+
+  // The write is safe, even without a, the last of the two that had confirmed it.
+  network.down = "a"
+  read = coordinator.read(after, "color", :quorum)
+  outcome = network.run(edit coordinator, read)
+  if outcome.verdict is :read(record) and record?.value() is some(value) {
+    Console.print("{value.utf8_lossy()}, from {outcome.confirmed.join(", ")}")  // blue, from b, d
+  }
+}
