@@ -2,6 +2,7 @@
 
 ## Open questions
 - **May a shortfall gain a field?** Each shortfall has to say what it's of, and today's programs have to build unedited. So `Shortfall` has a new field, `side`, which is none on a cluster and can be left out when you build one. That leaves one kind of program that does need an edit: a pattern that lists both old fields, as in `Shortfall { need, available }`, doesn't compile until it ends in `..`. A new field or case anywhere else in a step would break patterns too. The alternative is a second set of `Step`, `Outcome`, `Verdict`, `receive` and `time_out` just for moves.
+- **Should a read or handover fail before it knows which need falls short?** It doesn't, on a move or on a cluster. Say that a replica vouched for version 3 and dropped out, and a joiner then reports version 5. If the joiner sends it, the old cluster may be short, and if not, the joiners are. The handover can't succeed either way, but only fails at that answer or its timeout. Failing sooner would mean listing a shortfall that may turn out false.
 
 ## Rules that must always hold
 They hold on a cluster, on a move and for handovers.
@@ -37,4 +38,4 @@ They hold on a cluster, on a move and for handovers.
 - A replica that's in both clusters counts in both, but is asked once and listed once.
 - A write goes to every replica of both, and leaves hints for joiners and leaving replicas too. A read asks those of both that are in its level's zones.
 - A handover is a read that also asks every joiner, whatever its zone. It leaves no hints, and if there are no joiners it's just a read on the move.
-- A failure comes as soon as the request can't succeed. It lists the old cluster's shortfalls, then the new one's, then the joiners', which needs all of them in no particular zone.
+- A failure comes as soon as any one need is out of reach. It lists the old cluster's shortfalls, then the new one's, then the joiners', which needs all of them in no particular zone.

@@ -249,3 +249,19 @@ test "with no joiners, a handover still brings the record to a quorum of what's 
   bench.stays_open("a5 a4 a3 a1")
   expect bench.deliver("a1").outcome == found(version(1), ["a5", "a4", "a3", "a1"])
 }
+
+// It can't succeed once a4 has answered, but no one need is out of reach until a4 answers again.
+test "a handover waits for a newer record if that decides which side falls short" {
+  var bench = Bench("a1 a2 a3 a4")
+  bench.plant("a1 a2 a3", version(3))
+  bench.plant("a4", version(5))
+  _ = bench.hand_over(move_of("a3 a1 a2", "a1 a2 a4"), :quorum)
+  bench.stays_open("a1 a2")
+  for name in ["a3", "a1"] { expect bench.refuse(name).outcome is none }
+  bench.stays_open("a2 a4")
+  if each(true, false) {
+    expect bench.deliver("a4").outcome?.verdict == :failed([short(:old_cluster, 2, 1)])
+  } else {
+    expect bench.refuse("a4").outcome?.verdict == :failed([short(:joiners, 1, 0)])
+  }
+}
