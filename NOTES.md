@@ -1,11 +1,11 @@
 # Notes
 
 ## Open questions
-- **May a shortfall gain a field?** Each shortfall has to say what it's of, and today's programs have to build unedited. So `Shortfall` has a new field, `side`, which is none on a cluster and can be left out when you build one. That leaves one kind of program that does need an edit: a pattern that lists both old fields, as in `Shortfall { need, available }`, doesn't compile until it ends in `..`. A new field or case anywhere else in a step would break patterns too. The alternative is a second set of `Step`, `Outcome`, `Verdict`, `receive` and `time_out` just for moves.
-- **Should a read or handover fail before it knows which need falls short?** It doesn't, on a move or on a cluster. Say that a replica vouched for version 3 and dropped out, and a joiner then reports version 5. If the joiner sends it, the old cluster may be short, and if not, the joiners are. The handover can't succeed either way, but only fails at that answer or its timeout. Failing sooner would mean listing a shortfall that may turn out false.
+- **May a lean read turn to a replica that it didn't pick?** The ticket doesn't say what happens when a picked one drops out. It does turn to others, or else one dead replica would fail a quorum read of three, against rule 7. A replica that's merely slow counts as dropping out once the timer fires, so the read can then cost more messages than rule 9's, though the replica would have agreed.
+- **How many others should it ask after a timeout?** Just as many as it needs. So each silent replica can cost a timeout of its own: eight in a row at `:one`, if only the last of nine is up. Asking all the rest at once would cut that short, but add load just when replicas are slow.
 
 ## Rules that must always hold
-They hold on a cluster, on a move and for handovers.
+They hold on a cluster, on a move, for handovers and for lean reads.
 
 1. I'm only told that a request succeeded if the required number of distinct replicas confirmed it, in each required zone. On a move that's so in both clusters, and a handover also needs every joiner.
 2. A replica is only listed as confirming because of its own answer. A stored hint never counts.
@@ -15,6 +15,7 @@ They hold on a cluster, on a move and for handovers.
 6. From when a write gives up on a replica, it's kept until that replica has it, or has a newer one, or I drop it.
 7. Every request gets exactly one outcome, and only fails if too many replicas are absent. For a handover, one joiner is too many.
 8. What an earlier release saved or sent is still read as it was meant, and it can read what this one sends.
+9. Where the replicas that a lean read picked agree, and answer in time, it costs one message to each of them, and no more.
 
 ## Other rules
 - A level that needs nobody, or more replicas than the cluster or a zone has, is refused before anything is sent.
@@ -27,6 +28,7 @@ They hold on a cluster, on a move and for handovers.
 - If the only replica with the newest version drops out of a read, the read carries on as if it had never answered, provided that the rest can meet the level.
 - A repair that's missed leaves no hint. The next read tries again.
 - Once a read has given up on a replica, it sends it nothing more. What it had said still counts, as does a late answer, so the read doesn't fail while another replica may yet send the record that it reported.
+- A read or handover doesn't fail before it knows which need falls short, even if it can no longer succeed. Say that a replica vouched for version 3 and dropped out, and a joiner then reports version 5. If the joiner sends it, the old cluster may be short, and if not, the joiners are. So the handover only fails at that answer or its timeout.
 - Any reply that shows a replica to be up to date clears its hint for that key, even if the request has ended.
 - Deliveries go round a replica's hints, each carrying on from the last. A hint is sent in the round that's under way or the next, however many others are refused or arrive. Their order within a round isn't fixed.
 - `:superseded` is a success. It's only reported if a replica showed the newer record before the outcome.
@@ -36,6 +38,15 @@ They hold on a cluster, on a move and for handovers.
 - A move is refused if a name has different zones in its two clusters. Its order is the old cluster's, and then the joiners as the new one lists them. Opening messages and outcomes follow that order.
 - A level is worked out for each cluster separately. It's refused if either would refuse it, with the old cluster's error if both would.
 - A replica that's in both clusters counts in both, but is asked once and listed once.
-- A write goes to every replica of both, and leaves hints for joiners and leaving replicas too. A read asks those of both that are in its level's zones.
+- A write goes to every replica of both, and leaves hints for joiners and leaving replicas too. An ordinary read asks those of both that are in its level's zones.
 - A handover is a read that also asks every joiner, whatever its zone. It leaves no hints, and if there are no joiners it's just a read on the move.
 - A failure comes as soon as any one need is out of reach. It lists the old cluster's shortfalls, then the new one's, then the joiners', which needs all of them in no particular zone.
+- Each shortfall has a `side`, which is none on a cluster and can be left out when you build one. A pattern that names just `need` and `available` has to end in `..`.
+
+### Lean reads
+- A lean read can be made on a cluster or a move, at any level, and is refused just when an ordinary read would be. There's no lean handover.
+- It goes through the cluster's or move's order, and picks each replica that counts toward a need which those already picked don't meet. On a move, the needs are both clusters'. It asks them in that order, the first for its record and the rest for fingerprints.
+- It fetches and repairs like any read, among the replicas that it hears from. The others in its level's zones are *spares*, and may stay stale.
+- Once the replicas that it has asked can't meet its level, it picks spares by the same rule, and asks them for fingerprints. It doesn't if the spares couldn't help, or once it has an outcome.
+- If a need can only be met by a replica that reported a newer record and dropped out, it asks the remaining spares one at a time, in any of the level's zones, since one of them may have that record.
+- A shortfall counts spares as available, since they could still have confirmed.
