@@ -83,6 +83,24 @@ pub inline fn Ballot.is_met(self, votes: [Bool]) -> Bool {
     and @quotas.all(quota => @count_side(quota, votes) >= quota.need.count)
 }
 
+// Adds candidates to the votes, in order, taking each that counts toward a need which isn't yet
+// met. That comes to the first few candidates for each need.
+pub fn Ballot.top_up(self, take votes: List<Bool>, candidates: [Bool]) -> List<Bool> {
+  require votes.size == @replicas().size and candidates.size == @replicas().size
+
+  for need in @needs {
+    missing = need.count - @count(need, votes)
+    add_first(edit votes, missing, at => candidates[at] and need.covers(@replicas()[at]))
+  }
+
+  for quota in @quotas {
+    missing = quota.need.count - @count_side(quota, votes)
+    add_first(edit votes, missing, at => candidates[at] and quota.counted[at])
+  }
+
+  votes
+}
+
 pub fn Ballot.shortfalls(self, votes: [Bool]) -> List<Shortfall> {
   require votes.size == @replicas().size
 
@@ -143,6 +161,18 @@ fn Ballot.count_side(self, quota: Quota, votes: [Bool]) -> Int {
 
   proof count_members(quota, names)
   count
+}
+
+// Makes the first `count` of the false votes that are eligible true, or all of them if they're
+// fewer.
+fn add_first(edit votes: [Bool], count: Int, is_eligible: pure fn(Int) -> Bool) {
+  var added = 0
+  for at in 0..votes.size {
+    if added < count and not votes[at] and is_eligible(at) {
+      votes[at] = true
+      added += 1
+    }
+  }
 }
 
 pub spec fn Ballot.is_met_by(self, names: [Text]) -> Bool {

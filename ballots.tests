@@ -1,4 +1,4 @@
-import ./tests/helpers { cluster_of }
+import ./tests/helpers { cluster_of, move_of }
 
 const names = "a1 a2 a3 b1 b2 c1"
 
@@ -26,4 +26,31 @@ test "a full zone doesn't make up for a short one" {
     Shortfall { need: Need { zone: "b", count: 2 }, available: 1 },
     Shortfall { need: Need { zone: "c", count: 1 }, available: 0 },
   ]
+}
+
+fn Ballot.votes_of(self, voters: Str) -> List<Bool> {
+  @replicas().map(replica => voters.words().has(replica.name))
+}
+
+fn Ballot.topped_up(self, voters: Str, candidates: Str) -> Text {
+  @voters(@top_up(@votes_of(voters), @votes_of(candidates))).join(" ")
+}
+
+test "votes are topped up with the first candidates that count toward an unmet need" {
+  expect ballot(:quorum).topped_up("", names) == "a1 a2 a3 b1"
+  expect ballot(:each_quorum).topped_up("", names) == "a1 a2 b1 b2 c1"
+  expect ballot(:quorum).topped_up("a1 c1", "a3 b1 b2") == "a1 a3 b1 c1"
+  expect ballot(:local_one("b")).topped_up("a1", "a2 b2 c1") == "a1 b2"
+  expect ballot(:per_zone([("a", 1), ("a", 2)])).topped_up("", names) == "a1 a2"
+}
+
+test "topping up adds nothing to enough votes, and only what helps to too few" {
+  expect ballot(:one).topped_up("b1 c1", names) == "b1 c1"
+  expect ballot(:local_quorum("b")).topped_up("", "a1 b2 c1") == "b2"
+}
+
+test "on a move, votes are topped up for both clusters" {
+  replacing = Ballot(:move(move_of("a3 a1 a2", "a4 a2 a1")), :quorum)
+  expect replacing.topped_up("", "a1 a2 a3 a4") == "a3 a1 a2"
+  expect replacing.topped_up("a3 a1", "a4") == "a3 a1 a4"
 }
