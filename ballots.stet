@@ -83,6 +83,12 @@ pub inline fn Ballot.is_met(self, votes: [Bool]) -> Bool {
     and @quotas.all(quota => @count_side(quota, votes) >= quota.need.count)
 }
 
+// The replicas that a lean read begins with.
+pub fn Ballot.pick(self) -> List<Bool> {
+  size = @replicas().size
+  @top_up(List.filled(size, false), List.filled(size, true))
+}
+
 // Adds candidates to the votes, in order, taking each that counts toward a need which isn't yet
 // met. That comes to the first few candidates for each need.
 pub fn Ballot.top_up(self, take votes: List<Bool>, candidates: [Bool]) -> List<Bool> {

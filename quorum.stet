@@ -126,7 +126,7 @@ pub fn Coordinator.read(edit self, cluster: Cluster, key: [u8], level: Level) ->
   claim terminates
   claim never panics except [out_of_ids]
 
-  @begin_read(:cluster(cluster), key, level)
+  @begin_read(:cluster(cluster), key, level, is_lean: false)
 }
 
 // Begins a read from the replicas of both of a move's clusters. Its level has to be met in each.
@@ -139,7 +139,38 @@ pub fn Coordinator.read_on_move(edit self, move: Move, key: [u8], level: Level) 
   claim terminates
   claim never panics except [out_of_ids]
 
-  @begin_read(:move(move), key, level)
+  @begin_read(:move(move), key, level, is_lean: false)
+}
+
+// Begins a read that only asks as many replicas as its level needs, taking them in the cluster's
+// order. It turns to the others if those drop out, and otherwise leaves them as they are, even if
+// they're stale.
+pub fn Coordinator.lean_read(edit self, cluster: Cluster, key: [u8], level: Level) -> Step
+    fails LevelError {
+  claim succeeds == level.suits(cluster)
+  claim if fails { identical(self, old self) }
+  claim if succeeds {
+    @has_begun_read(old self, result, :cluster(cluster), key, level)
+  }
+
+  claim identical(@hints, old @hints)
+  claim terminates
+  claim never panics except [out_of_ids]
+
+  @begin_read(:cluster(cluster), key, level, is_lean: true)
+}
+
+// Begins a lean read that asks enough replicas for both of a move's clusters, in the move's order.
+pub fn Coordinator.lean_read_on_move(edit self, move: Move, key: [u8], level: Level) -> Step
+    fails LevelError {
+  claim succeeds == (level.suits(move.old_cluster) and level.suits(move.new_cluster))
+  claim if fails { identical(self, old self) }
+  claim if succeeds { @has_begun_read(old self, result, :move(move), key, level) }
+  claim identical(@hints, old @hints)
+  claim terminates
+  claim never panics except [out_of_ids]
+
+  @begin_read(:move(move), key, level, is_lean: true)
 }
 
 // Begins to carry a key to a move's new cluster. It's a read on the move that also asks every
@@ -156,7 +187,7 @@ pub fn Coordinator.hand_over(edit self, move: Move, key: [u8], level: Level) -> 
   claim terminates
   claim never panics except [out_of_ids]
 
-  @begin_read(:handover(move), key, level)
+  @begin_read(:handover(move), key, level, is_lean: false)
 }
 
 // Takes any reply, even a late, repeated or unknown one. If a message can't be sent, pass
@@ -248,13 +279,13 @@ fn Coordinator.begin_write(
   step
 }
 
-fn Coordinator.begin_read(edit self, scope: Scope, key: [u8], level: Level) -> Step {
+fn Coordinator.begin_read(edit self, scope: Scope, key: [u8], level: Level, is_lean: Bool) -> Step {
   claim succeeds == scope.accepts(level)
   claim if fails { identical(self, old self) }
   claim if succeeds { @has_begun_read(old self, result, scope, key, level) }
   claim identical(@hints, old @hints)
 
-  (reading, step) = Read.start(@new_request(scope, key, level))
+  (reading, step) = Read.start(@new_request(scope, key, level), is_lean)
   @pending[step.request] = :reading(reading)
   step
 }

@@ -1,7 +1,7 @@
 // One read. It asks one replica for its record and the others for fingerprints, fetches the newest
 // record if that's elsewhere, and repairs stale replicas. It succeeds once enough of them hold that
 // record, and goes on repairing those that answer later. A handover is a read too, whose ballot
-// also reaches and needs every joiner.
+// also reaches and needs every joiner. A lean read only asks as many replicas as it needs.
 import ./clusters { Replica }
 import ./messages { Answer, Ask, Message, Reply }
 import ./progress { Progress, Standing }
@@ -47,10 +47,11 @@ pub type Read {
   }
   claim every message in @sent { @is_done_with(message) }
 
-pub fn Read.start(take request: Request) -> (Read, Step) {
+pub fn Read.start(take request: Request, is_lean: Bool) -> (Read, Step) {
   proved require request.heard.size == 0
   claim result.0.opens_with(result.1) and result.0.progress().begins_with(result.1)
 
+  picked = if is_lean { request.ballot.pick() } else { [] }
   var peers = List<Peer>(), messages = List<Message>()
   for at in 0..request.size() {
     // Without this, the proof takes most of a minute to find.
@@ -64,7 +65,7 @@ pub fn Read.start(take request: Request) -> (Read, Step) {
         })
     }
 
-    if not request.ballot.involves(at) {
+    if not request.ballot.involves(at) or (is_lean and not picked[at]) {
       peers.push(Peer { status: :absent })
     } else if messages.is_empty() {
       peers.push(Peer { status: :awaiting_record })

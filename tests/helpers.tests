@@ -50,6 +50,14 @@ pub fn Bench.read_on_move(edit self, move: Move, level: Level) -> Step {
   @send(@coordinator.read_on_move(move, "k", level))
 }
 
+pub fn Bench.lean_read(edit self, level: Level) -> Step {
+  @send(@coordinator.lean_read(@cluster, "k", level))
+}
+
+pub fn Bench.lean_read_on_move(edit self, move: Move, level: Level) -> Step {
+  @send(@coordinator.lean_read_on_move(move, "k", level))
+}
+
 pub fn Bench.hand_over(edit self, move: Move, level: Level) -> Step {
   @send(@coordinator.hand_over(move, "k", level))
 }

@@ -1,0 +1,141 @@
+// Lean reads. Unless a test says otherwise, the cluster is a1, a2, a3.
+import quorum { Ask, Level, Need, Outcome, Record, Step }
+import ./helpers { Bench, move_of }
+
+const nine = "a1 a2 a3 a4 a5 a6 a7 a8 a9"
+
+fn version(number: Int) -> Record { Record(number, "value {number}") }
+
+fn found(record: Record?, confirmed: List<Text>) -> Outcome {
+  Outcome { verdict: :read(record), confirmed }
+}
+
+fn asks(step: Step) -> List<(Text, Ask)> { step.messages.map(message => (message.to, message.ask)) }
+
+// Asks the first of these replicas for its record, and the rest for fingerprints.
+fn opening(names: Str) -> List<(Text, Ask)> {
+  var wanted = List<(Text, Ask)>()
+  for name in names.words() {
+    wanted.push((name, if wanted.is_empty() { :send_record } else { :send_fingerprint }))
+  }
+
+  wanted
+}
+
+// Replicas a1, a2 and so on, which hold these versions, where 0 stands for nothing.
+fn holding(versions: [Int]) -> Bench {
+  var bench = Bench(List.filled_by(versions.size, at => "a{at + 1}").join(" "))
+  for at, number in versions {
+    if number > 0 { bench.plant("a{at + 1}", version(number)) }
+  }
+
+  bench
+}
+
+// Delivers a message to each of these replicas in turn, and checks that the read does nothing.
+fn Bench.stays_quiet(edit self, names: Str) {
+  for name in names.words() {
+    step = @deliver(name)
+    expect step == Step { request: step.request }
+  }
+}
+
+// Delivers a message, and checks that it ends the read with this outcome, and nothing more is sent.
+fn Bench.ends_at(edit self, name: Str, outcome: Outcome) {
+  step = @deliver(name)
+  expect step == Step { request: step.request, outcome, is_finished: true }
+  expect @in_flight.is_empty()
+}
+
+test "picked replicas that agree cost one message each, and no timeout" {
+  (names, first, second) = each(("a1 a2 a3", "a1", "a2"), ("a3 a1 a2", "a3", "a1"))
+  var bench = Bench(names)
+  bench.plant(names, version(2))
+  expect asks(bench.lean_read(:quorum)) == [(first, :send_record), (second, :send_fingerprint)]
+  (sooner, later) = each((first, second), (second, first))
+  bench.stays_quiet(sooner)
+  bench.ends_at(later, found(version(2), [first, second]))
+  expect asks(bench.read(:quorum)) == opening(names)
+}
+
+test "level one takes a single message, even for a key that was never written" {
+  var bench = Bench(nine)
+  expect asks(bench.lean_read(:one)) == [("a1", :send_record)]
+  bench.ends_at("a1", found(none, ["a1"]))
+}
+
+test "a lean read asks the first replicas, as many as its level needs" {
+  var bench = Bench(nine)
+  expect asks(bench.lean_read(:at_least(4))) == opening("a1 a2 a3 a4")
+  expect asks(bench.lean_read(:quorum)) == opening("a1 a2 a3 a4 a5")
+  expect asks(bench.lean_read(:all)) == opening(nine)
+}
+
+test "a lean read fetches and repairs among those that it picked, and leaves the rest stale" {
+  var bench = holding([1, 2, 1])
+  _ = bench.lean_read(:quorum)
+  bench.stays_quiet("a1")
+  expect asks(bench.deliver("a2")) == [("a2", :send_record)]
+  fetched = bench.deliver("a2")
+  expect asks(fetched) == [("a1", :store(version(2)))] and fetched.outcome is none
+  bench.ends_at("a1", found(version(2), ["a1", "a2"]))
+  expect bench.held_by("a3") == version(1)
+}
+
+test "a lean read doesn't see a version that only an unpicked replica holds" {
+  var bench = holding([1, 1, 2])
+  _ = bench.lean_read(:quorum)
+  bench.stays_quiet("a1")
+  bench.ends_at("a2", found(version(1), ["a1", "a2"]))
+}
+
+test "a lean read gives a newer deletion, and repairs with it" {
+  var bench = holding([2, 0, 0])
+  bench.plant("a2", Record.deletion(3))
+  _ = bench.lean_read(:quorum)
+  for name in ["a1", "a2", "a2"] { expect bench.deliver(name).outcome is none }
+  bench.ends_at("a1", found(Record.deletion(3), ["a1", "a2"]))
+  expect bench.held_by("a1") == Record.deletion(3)
+}
+
+test "a replica is only picked if its zone's need isn't met yet" {
+  var bench = Bench("a1 b1 a2 a3 b2 b3")
+  expect asks(bench.lean_read(:each_quorum)) == opening("a1 b1 a2 b2")
+  expect asks(bench.lean_read(:quorum)) == opening("a1 b1 a2 a3")
+  expect asks(bench.lean_read(:per_zone([("a", 1), ("b", 3)]))) == opening("a1 b1 b2 b3")
+  expect asks(bench.lean_read(:local_quorum("b"))) == opening("b1 b2")
+}
+
+test "a lean read is refused like an ordinary one, and starts nothing" {
+  var bench = Bench("a1 b1 a2 a3 b2 b3")
+  level = Level.local_quorum("c")
+  refusal = quorum.LevelError.too_few_replicas(Need { zone: "c", count: 1 })
+  expect bench.lean_read(level) fails error and error == refusal
+  expect bench.lean_read_on_move(move_of("a1 c1", "a1 b1"), level) fails error and error == refusal
+  expect bench.lean_read(:at_least(0)) fails :needs_nobody
+  expect bench.coordinator.unfinished().is_empty()
+}
+
+test "on a move, a lean read picks for both clusters, in the move's order" {
+  var bench = Bench(nine)
+  (before, after, level, picked) = each(
+    ("a1 a2 a3", "a1 a2 a4", Level.quorum, "a1 a2"),
+    ("a3 a1 a2", "a1 a2 a4", Level.quorum, "a3 a1 a2"),
+    ("a1 a2 a3", "a4 a5 a6", Level.one, "a1 a4"),
+    ("a1 a2 a3", "a4 a5 a6", Level.quorum, "a1 a2 a4 a5"),
+  )
+
+  expect asks(bench.lean_read_on_move(move_of(before, after), level)) == opening(picked)
+}
+
+test "a lean read on a move waits for the repair of the joiners that it picked" {
+  var bench = holding([2, 2, 0, 0, 0, 0])
+  _ = bench.lean_read_on_move(move_of("a1 a2 a3", "a4 a5 a6"), :quorum)
+  bench.stays_quiet("a1 a2")
+  for name in ["a4", "a5"] {
+    expect asks(bench.deliver(name)) == [(name, :store(version(2)))]
+  }
+
+  bench.stays_quiet("a4")
+  bench.ends_at("a5", found(version(2), ["a1", "a2", "a4", "a5"]))
+}
