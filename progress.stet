@@ -11,6 +11,7 @@ pub spec type Standing =
   | owes_record
   | owes_fingerprint
   | answered
+  | unasked
   | absent
 
 pub spec data Progress {
@@ -106,14 +107,14 @@ pub spec fn Progress.is_from(self, at: Int, reply: Reply) -> Bool {
     and reply.from == replica.name
 }
 
-pub spec fn Standing.is_awaited(self) -> Bool { self is not (:answered | :absent) }
+pub spec fn Standing.is_awaited(self) -> Bool { self is not (:answered | :unasked | :absent) }
 
 pub spec fn Standing.is_due_to(self, ask: Ask) -> Bool {
   match self {
     :owes_write(sent) | :owes_repair(sent) => ask is :store(record) and record.fingerprint == sent
     :owes_record => ask is :send_record
     :owes_fingerprint => ask is :send_fingerprint
-    :answered | :absent => false
+    :answered | :unasked | :absent => false
   }
 }
 
@@ -122,7 +123,7 @@ pub spec fn Standing.is_ended_by(self, answer: Answer) -> Bool {
   answer is :failed or match self {
     :owes_repair(sent) => not is_older(answer.held(), sent)
     :owes_record => answer is :record(_)
-    :owes_write(_) | :owes_fingerprint | :answered | :absent => true
+    :owes_write(_) | :owes_fingerprint | :answered | :unasked | :absent => true
   }
 }
 

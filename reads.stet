@@ -14,6 +14,7 @@ type Status =
   | awaiting_record
   | awaiting_repair(Fingerprint)
   | idle
+  | spare   // A lean read could use it, but hasn't asked it or heard from it.
   | absent  // It failed, timed out or is outside the ballot's reach, and is sent nothing more.
 
 // What a replica has told this read that it holds. The result has to be as new as `first`, and not
@@ -24,6 +25,7 @@ data Peer { status: Status, report: Report? = none }
 
 pub type Read {
   pub readonly request: Request,
+  pub readonly is_lean: Bool,
   peers: List<Peer>,
   // The newest full record that it has been sent.
   best: Record? = none,
@@ -65,8 +67,10 @@ pub fn Read.start(take request: Request, is_lean: Bool) -> (Read, Step) {
         })
     }
 
-    if not request.ballot.involves(at) or (is_lean and not picked[at]) {
+    if not request.ballot.involves(at) {
       peers.push(Peer { status: :absent })
+    } else if is_lean and not picked[at] {
+      peers.push(Peer { status: :spare })
     } else if messages.is_empty() {
       peers.push(Peer { status: :awaiting_record })
       messages.push(request.message(at, :send_record))
@@ -77,7 +81,7 @@ pub fn Read.start(take request: Request, is_lean: Bool) -> (Read, Step) {
   }
 
   step = Step { request: request.id, messages }
-  (Read { request, peers, sent: proof_only(step.messages) }, step)
+  (Read { request, is_lean, peers, sent: proof_only(step.messages) }, step)
 }
 
 pub fn Read.receive(edit self, reply: Reply) -> Step {
@@ -142,17 +146,20 @@ fn Read.next_step(edit self) -> Step {
 
   best = @best?.fingerprint
   has_newest = not @peers.any(peer => peer.is_ahead_of(best))
-  messages = if has_newest { @repair() } else { @fetch() }
+  var messages = if has_newest { @repair() } else { @fetch() }
   @sent = proof_only(@sent + messages)
 
   confirmed = @peers.map(peer => peer.confirms(best))
-  may_get_newer = @peers.any(peer => peer.status is :awaiting_fingerprint | :awaiting_record)
+  may_get_newer =
+    @peers.any(peer => peer.status is :awaiting_fingerprint | :awaiting_record | :spare)
   possible = @peers.map(peer => peer.could_confirm(best, may_get_newer))
   success: Verdict? = if has_newest { Verdict.read(@best) } else { none }
+  outcome = @request.conclude(confirmed, possible, success)
+  if @is_lean and not @request.has_outcome { messages.append(@ask_spares()) }
   Step {
     request: @request.id,
     messages,
-    outcome: @request.conclude(confirmed, possible, success),
+    outcome,
     is_finished: not @peers.any(peer => peer.is_awaited()),
   }
 }
@@ -222,6 +229,41 @@ fn Read.repair(edit self) -> List<Message> {
   messages
 }
 
+// Asks for the fingerprints of the spares that the read now needs, which is usually none.
+fn Read.ask_spares(edit self) -> List<Message> {
+  needed = @needed_spares()
+  var messages = List<Message>()
+  for at in 0..@peers.size {
+    if @peers[at].status is :spare and needed[at] {
+      @peers[at].status = :awaiting_fingerprint
+      messages.push(@request.message(at, :send_fingerprint))
+    }
+  }
+
+  @sent = proof_only(@sent + messages)
+  messages
+}
+
+// Has a true vote for each spare that makes up for the replicas that can no longer confirm.
+fn Read.needed_spares(self) -> List<Bool> {
+  best = @best?.fingerprint
+  may_get_newer = @peers.any(peer => peer.status is :awaiting_fingerprint | :awaiting_record)
+  hopeful =
+    @peers.map(peer => peer.status is not :spare and peer.could_confirm(best, may_get_newer))
+  spares = @peers.map(peer => peer.status is :spare)
+  var needed = @request.ballot.top_up(hopeful, spares)
+
+  // The level may hang on a replica that reported a newer record and dropped out. Any spare could
+  // have that record, even one that counts toward no unmet need.
+  if needed == hopeful
+      and not @peers.any(peer => peer.is_awaited())
+      and spares.find(true) is some(at) {
+    needed[at] = true
+  }
+
+  needed
+}
+
 // An answer may be a repeat of an earlier one, so it only ends a wait if it's what was asked for.
 fn Peer.after(self, answer: Answer) -> Peer {
   claim if result.is_awaited() {
@@ -238,7 +280,7 @@ fn Peer.after(self, answer: Answer) -> Peer {
   var report = @report else Report { first: held, newest: held }
   if is_older(report.newest, held) { report.newest = held }
   status: Status = match @status {
-    :awaiting_fingerprint => :idle
+    :awaiting_fingerprint | :spare => :idle
     :awaiting_repair(sent) if not is_older(held, sent) => :idle
     // One that has lost the record that it reported would otherwise be asked for it forever.
     :awaiting_record if answer is :record(_) => if is_older(held, report.first) {
@@ -252,7 +294,7 @@ fn Peer.after(self, answer: Answer) -> Peer {
   Peer { status, report }
 }
 
-fn Peer.is_awaited(self) -> Bool { @status is not (:idle | :absent) }
+fn Peer.is_awaited(self) -> Bool { @status is not (:idle | :spare | :absent) }
 
 // Whether the read has to get this replica's record before it can end with `best`.
 fn Peer.is_ahead_of(self, best: Fingerprint?) -> Bool {
@@ -316,6 +358,7 @@ spec fn Peer.standing(self) -> Standing {
     :awaiting_record => :owes_record
     :awaiting_repair(sent) => :owes_repair(sent)
     :idle => :answered
+    :spare => :unasked
     :absent => :absent
   }
 }

@@ -1,5 +1,5 @@
 // Lean reads. Unless a test says otherwise, the cluster is a1, a2, a3.
-import quorum { Ask, Level, Need, Outcome, Record, Step }
+import quorum { Ask, Level, Need, Outcome, Record, Shortfall, Step }
 import ./helpers { Bench, move_of }
 
 const nine = "a1 a2 a3 a4 a5 a6 a7 a8 a9"
@@ -138,4 +138,108 @@ test "a lean read on a move waits for the repair of the joiners that it picked" 
 
   bench.stays_quiet("a4")
   bench.ends_at("a5", found(version(2), ["a1", "a2", "a4", "a5"]))
+}
+
+test "a spare stands in for a picked replica that fails or is silent" {
+  var bench = holding([2, 2, 2, 2, 2])
+  request = bench.lean_read(:quorum).request
+  bench.stays_quiet("a1 a3")
+  step = if each(true, false) { bench.refuse("a2") } else { bench.time_out(request) }
+  expect asks(step) == [("a4", :send_fingerprint)] and step.outcome is none
+  bench.in_flight = step.messages
+  bench.ends_at("a4", found(version(2), ["a1", "a3", "a4"]))
+}
+
+test "if the first replica drops out, the record is fetched while a spare is asked" {
+  var bench = holding([2, 2, 1])
+  _ = bench.lean_read(:quorum)
+  bench.stays_quiet("a2")
+  expect asks(bench.refuse("a1")) == [("a2", :send_record), ("a3", :send_fingerprint)]
+  bench.stays_quiet("a2")
+  expect asks(bench.deliver("a3")) == [("a3", :store(version(2)))]
+  bench.ends_at("a3", found(version(2), ["a2", "a3"]))
+}
+
+test "a spare stands in for a replica that misses its repair" {
+  var bench = holding([2, 1, 2])
+  _ = bench.lean_read(:quorum)
+  for name in ["a1", "a2"] { _ = bench.deliver(name) }
+  expect asks(bench.refuse("a2")) == [("a3", :send_fingerprint)]
+  bench.ends_at("a3", found(version(2), ["a1", "a3"]))
+}
+
+test "a spare stands in for the only holder of a newer version" {
+  var bench = holding([1, 2, 1])
+  _ = bench.lean_read(:quorum)
+  for name in ["a1", "a2"] { _ = bench.deliver(name) }
+  expect asks(bench.refuse("a2")) == [("a3", :send_fingerprint)]
+  bench.ends_at("a3", found(version(1), ["a1", "a3"]))
+}
+
+test "no spare is needed for a replica that vouched for the record before it dropped out" {
+  var bench = holding([1, 2, 2, 2, 2])
+  _ = bench.lean_read(:quorum)
+  for name in ["a2", "a3", "a1"] { _ = bench.deliver(name) }
+  expect asks(bench.refuse("a2")) == [("a3", :send_record)]
+  expect asks(bench.deliver("a3")) == [("a1", :store(version(2)))]
+  bench.ends_at("a1", found(version(2), ["a1", "a2", "a3"]))
+}
+
+test "a spare comes from the zone or the cluster that's short, if one is" {
+  var bench = Bench("a1 b1 a2 a3 b2 b3 a4 a5 a6")
+  _ = bench.lean_read(:per_zone([("a", 1), ("b", 1)]))
+  expect asks(bench.refuse("b1")) == [("b2", :send_fingerprint)]
+
+  bench.in_flight.clear()
+  _ = bench.lean_read_on_move(move_of("a1 a2 a3", "a4 a5 a6"), :quorum)
+  expect asks(bench.refuse("a4")) == [("a6", :send_fingerprint)]
+
+  bench.in_flight.clear()
+  _ = bench.lean_read_on_move(move_of("a3 a1 a2", "a1 a2 a4"), :quorum)
+  expect bench.refuse("a3").messages.is_empty()
+}
+
+test "a lean read only fails once it has run out of spares" {
+  var bench = Bench(nine)
+  request = bench.lean_read(:one).request
+  for number in 2..=9 {
+    step = bench.time_out(request)
+    expect asks(step) == [("a{number}", :send_fingerprint)] and step.outcome is none
+  }
+
+  last = bench.time_out(request)
+  shortfall = Shortfall { need: Need { zone: none, count: 1 }, available: 0 }
+  expect last.outcome?.verdict == :failed([shortfall]) and last.is_finished
+}
+
+test "spares that couldn't help aren't asked, but count as available" {
+  var bench = holding([1, 1, 1])
+  step = bench.time_out(bench.lean_read(:quorum).request)
+  shortfall = Shortfall { need: Need { zone: none, count: 2 }, available: 1 }
+  expect step.outcome == Outcome { verdict: :failed([shortfall]), confirmed: [] }
+  expect step.messages.is_empty() and step.is_finished
+}
+
+test "a late answer still counts, and no spare is asked after the outcome" {
+  var bench = holding([2, 2, 1, 1])
+  request = bench.lean_read(:at_least(2)).request
+  bench.stays_quiet("a1")
+  expect asks(bench.time_out(request)) == [("a3", :send_fingerprint)]
+  expect bench.deliver("a2").outcome == found(version(2), ["a1", "a2"])
+  expect asks(bench.deliver("a3")) == [("a3", :store(version(2)))]
+  expect bench.refuse("a3") == Step { request, is_finished: true }
+}
+
+test "another zone's spares are searched for the record that a lost replica vouched for" {
+  var bench = Bench("a1 b1 a2 a3 a4")
+  bench.plant("a1 a2", version(1))
+  bench.plant("b1 a3", version(2))
+  _ = bench.lean_read(:per_zone([("a", 1), ("b", 1)]))
+  for name in ["a1", "b1"] { _ = bench.deliver(name) }
+  expect asks(bench.refuse("b1")) == [("a2", :send_fingerprint)]
+  expect asks(bench.deliver("a2")) == [("a3", :send_fingerprint)]
+  expect asks(bench.deliver("a3")) == [("a3", :send_record)]
+  expect bench.deliver("a3").outcome == found(version(2), ["b1", "a3"])
+  bench.stays_quiet("a1")
+  expect bench.deliver("a2").is_finished and bench.in_flight.is_empty()
 }
