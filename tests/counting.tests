@@ -1,6 +1,6 @@
 // Holds requests on drawn moves against the model, one reply at a time. The replicas hold nothing,
 // so each one's first answer settles it, and the model knows just when the outcome is due.
-import quorum { Coordinator, Level, MemoryReplica, Outcome, Record, Verdict }
+import quorum { Ask, Coordinator, Level, MemoryReplica, Outcome, Record, Verdict }
 import random
 import ./model { Kind, Plan, some_of }
 
@@ -34,13 +34,15 @@ fn check_request(edit rng: random.Rng, plan: Plan, writes: Record?, level: Level
   }
 
   start = plan.begin(edit coordinator, "k", writes, level)
-  asked = plan.everyone().filter(name => {
+  reached = plan.everyone().filter(name => {
     writes is not none
       or is_in_zones(name, level)
       or (plan.kind is :handover and plan.joiners().has(name))
   })
 
+  asked = if plan.is_lean { plan.pick(level, [], plan.everyone()) } else { reached }
   expect start.messages.map(message => message.to) == asked
+  var spares = reached.filter(name => not asked.has(name))
 
   var waiting = copy start.messages, answered = List<Text>(), hinted = List<Text>()
   var has_outcome = false
@@ -59,7 +61,8 @@ fn check_request(edit rng: random.Rng, plan: Plan, writes: Record?, level: Level
       }
     }
 
-    shortfalls = plan.shortfalls(level, answered + waiting.map(other => other.to))
+    hopeful = answered + waiting.map(other => other.to)
+    shortfalls = plan.shortfalls(level, hopeful + spares)
     verdict: Verdict? = if plan.is_met(level, answered) {
       if writes is none { Verdict.read(none) } else { Verdict.written }
     } else if shortfalls.is_empty() {
@@ -69,14 +72,20 @@ fn check_request(edit rng: random.Rng, plan: Plan, writes: Record?, level: Level
     }
 
     if verdict is some(due) and not has_outcome {
-      confirmed = asked.filter(name => answered.has(name))
+      confirmed = reached.filter(name => answered.has(name))
       expect step.outcome == Outcome { verdict: due, confirmed }
       has_outcome = true
     } else {
       expect step.outcome is none
     }
 
-    expect step.messages.is_empty() and step.is_finished == waiting.is_empty()
+    stand_ins = if has_outcome { [] } else { plan.pick(level, hopeful, spares) }
+    expect step.messages.map(sent => (sent.to, sent.ask))
+      == stand_ins.map(name => (name, Ask.send_fingerprint))
+    spares.retain(name => not stand_ins.has(name))
+    for sent in step.messages { waiting.insert(rng.below(waiting.size + 1), sent) }
+
+    expect step.is_finished == waiting.is_empty()
     hinted.extend(step.hints.map(hint => hint.to))
   }
 
@@ -93,6 +102,17 @@ test "a request on any move asks, ends and leaves hints just as the model says" 
     check_request(edit rng, Plan { before, after, kind: :on_move }, Record(1, "x"), level)
     for kind in Kind.all {
       check_request(edit rng, Plan { before, after, kind }, none, level)
+    }
+  }
+}
+
+test "a lean read picks its replicas and its spares just as the model says" (seed: Int) {
+  var rng = random.new(seed)
+  before = some_of(edit rng, names, always: [names[rng.below(names.size)]])
+  after = some_of(edit rng, names, always: [names[rng.below(names.size)]])
+  for level in levels {
+    for kind in [Kind.on_old, :on_move] {
+      check_request(edit rng, Plan { before, after, kind, is_lean: true }, none, level)
     }
   }
 }

@@ -71,6 +71,8 @@ fn check_failing_read(edit rng: random.Rng, plan: Plan, level: Level) {
     rest = names.filter(other => not never_answered.has(other))
     if not plan.is_met(level, rest) { expect outcome?.is_success() == false }
   }
+
+  expect outcome is not none
 }
 
 test "a read only fails once its level can't be met, whenever its replicas drop out" (seed: Int) {
@@ -87,5 +89,19 @@ test "so does a read or a handover on a move" (seed: Int) {
     for level in levels {
       check_failing_read(edit rng, Plan { before, after, kind }, level)
     }
+  }
+}
+
+test "so does a lean read, on a cluster or a move" (seed: Int) {
+  var rng = random.new(seed)
+  before = some_of(edit rng, names, always: ["a1"])
+  after = some_of(edit rng, names, always: ["a2"])
+  for level in levels {
+    check_failing_read(
+      edit rng,
+      Plan { before: names, after: names, kind: :on_old, is_lean: true },
+      level,
+    )
+    check_failing_read(edit rng, Plan { before, after, kind: :on_move, is_lean: true }, level)
   }
 }

@@ -1,6 +1,8 @@
 // Lean reads. Unless a test says otherwise, the cluster is a1, a2, a3.
 import quorum { Ask, Level, Need, Outcome, Record, Shortfall, Step }
+import random
 import ./helpers { Bench, move_of }
+import ./model { Kind, Plan, some_of }
 
 const nine = "a1 a2 a3 a4 a5 a6 a7 a8 a9"
 
@@ -242,4 +244,42 @@ test "another zone's spares are searched for the record that a lost replica vouc
   expect bench.deliver("a3").outcome == found(version(2), ["b1", "a3"])
   bench.stays_quiet("a1")
   expect bench.deliver("a2").is_finished and bench.in_flight.is_empty()
+}
+
+test "agreeing replicas cost one message each, however their replies are repeated or reordered" (
+  seed: Int,
+) {
+  var rng = random.new(seed)
+  names: List<Text> = ["a1", "a2", "a3", "a4", "b1", "b2", "b3"]
+  before = some_of(edit rng, names, always: ["a1"])
+  after = some_of(edit rng, names, always: ["a2"])
+  plan = Plan {
+    before,
+    after,
+    kind: if rng.chance(0.5) { Kind.on_old } else { :on_move },
+    is_lean: true,
+  }
+
+  for level in [Level.one, :quorum, :all, :local_quorum("a"), :each_quorum] {
+    // The spares hold something else, which the read never learns.
+    picked = plan.pick(level, [], plan.everyone())
+    held: Record? = if rng.chance(0.8) { version(2) } else { none }
+    var bench = Bench(names.join(" "))
+    for name in names {
+      if not picked.has(name) {
+        bench.plant(name, version(1 + 2 * rng.below(2)))
+      } else if held is some(record) {
+        bench.plant(name, record)
+      }
+    }
+
+    start = plan.begin(edit bench.coordinator, "k", none, level)
+    expect asks(start) == opening(picked.join(" "))
+    var replies = start.messages.map(message => bench.replicas[message.to].handle(message))
+    replies.extend(replies.filter(_ => rng.chance(0.3)))
+    rng.shuffle(edit replies)
+    steps = replies.map(reply => bench.receive(reply))
+    expect steps.filter_map(step => step.outcome?.verdict) == [:read(held)]
+    expect bench.in_flight.is_empty() and bench.coordinator.unfinished().is_empty()
+  }
 }

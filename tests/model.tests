@@ -6,8 +6,8 @@ import ./helpers { cluster_of, move_of }
 
 pub type Kind = on_old | on_new | on_move | handover
 
-// The clusters of a move, and which of them a request is made on.
-pub data Plan { before: List<Text>, after: List<Text>, kind: Kind }
+// The clusters of a move, and which of them a request is made on. Only a read can be lean.
+pub data Plan { before: List<Text>, after: List<Text>, kind: Kind, is_lean: Bool = false }
 
 // Picks some of the names, in any order, but always these ones.
 pub fn some_of(edit rng: random.Rng, names: [Text], always: [Text]) -> List<Text> {
@@ -68,6 +68,18 @@ pub fn Plan.is_met(self, level: Level, voters: [Text]) -> Bool {
 
 pub fn Plan.accepts(self, level: Level) -> Bool { @is_met(level, @everyone()) }
 
+// Goes through the candidates, and takes each that counts toward a need which those already taken
+// don't yet meet.
+pub fn Plan.pick(self, level: Level, already: [Text], candidates: [Text]) -> List<Text> {
+  var picked = List<Text>()
+  for name in candidates {
+    unmet = @shortfalls(level, already + picked)
+    if unmet.any(short => @count(short.side, short.need, [name]) == 1) { picked.push(name) }
+  }
+
+  picked
+}
+
 // Begins a write of the record, or a read or handover if there's none.
 pub fn Plan.begin(
   self,
@@ -78,11 +90,13 @@ pub fn Plan.begin(
 ) -> Step {
   if @kind is :on_old | :on_new {
     cluster = cluster_of(@everyone().join(" "))
+    if @is_lean { return coordinator.lean_read(cluster, key, level) }
     record = writes else return coordinator.read(cluster, key, level)
     return coordinator.write(cluster, key, record, level)
   }
 
   move = move_of(@before.join(" "), @after.join(" "))
+  if @is_lean { return coordinator.lean_read_on_move(move, key, level) }
   if writes is some(record) { return coordinator.write_on_move(move, key, record, level) }
   if @kind is :handover { return coordinator.hand_over(move, key, level) }
   coordinator.read_on_move(move, key, level)

@@ -1,7 +1,7 @@
 // Three coordinators share seven replicas over a network that loses, repeats and reorders messages.
 // Every outcome is checked against what the replicas really hold, by a model of the levels that
 // shares no code with the package. In a world with a move, requests on the move and on both of its
-// clusters all overlap.
+// clusters all overlap. Any world can have lean reads among its ordinary ones.
 import quorum {
   Coordinator, Hint, Level, MemoryReplica, Message, Outcome, Record, Reply, RequestId, Step,
 }
@@ -46,6 +46,13 @@ data Call {
   has_outcome: Bool = false,
 }
 
+// A lean read keeps to the replicas that it picked, until one lets it down.
+fn Call.may_ask(self, name: Text) -> Bool {
+  not @plan.is_lean
+    or not @given_up.is_empty()
+    or @plan.pick(@level, [], @plan.everyone()).has(name)
+}
+
 type Packet = message(Message) | reply(Reply)
 
 data Flight { owner: Int, number: Int, packet: Packet }
@@ -55,6 +62,7 @@ type World {
   before: List<Text> = names,
   after: List<Text> = names,
   kinds: List<Kind> = [:on_old],
+  has_lean_reads: Bool = false,
   coordinators: List<Coordinator>,
   saved_hints: List<List<Hint>> = [[], [], []],
   replicas: Map<Text, MemoryReplica>,
@@ -112,6 +120,8 @@ fn World.begin_call(edit self) {
   }
 
   if writes is some(record) { @attempted.push((key, record)) }
+  plan.is_lean =
+    @has_lean_reads and writes is none and plan.kind is not :handover and @rng.chance(0.7)
   step = plan.begin(edit @coordinators[owner], [key], writes, level)
 
   agreed_at_start = match plan.kind {
@@ -134,6 +144,7 @@ fn World.follow(edit self, owner: Int, step: Step) {
   }
 
   for message in step.messages {
+    expect @calls[step.request].may_ask(message.to)
     number = @fresh_number()
     @calls[step.request].unanswered[message.to] = number
     @flights.push(Flight { owner, number, packet: :message(message) })
@@ -284,8 +295,20 @@ test "every rule holds on a move too, and between it and its clusters" (
   world.heal()
 }
 
+test "every rule holds with lean reads among the other requests" (
+  seed: Int,
+  faults: Percent,
+  is_moving: Bool,
+) {
+  var world = if is_moving { World.with_move(seed) } else { World(seed) }
+  world.has_lean_reads = true
+  world.run(600, F64(faults) / 100.0)
+  world.heal()
+}
+
 test "a long run has plenty of both successes and failures" {
   var world = each(World(1), World.with_move(1))
+  world.has_lean_reads = each(false, true)
   world.run(30_000, 0.15)
   world.heal()
   expect world.successes > 300 and world.failures > 100
@@ -293,6 +316,7 @@ test "a long run has plenty of both successes and failures" {
 
 test "without faults, no request fails" {
   var world = each(World(2), World.with_move(2))
+  world.has_lean_reads = each(false, true)
   world.run(10_000, 0.0)
   world.heal()
   expect world.successes > 300 and world.failures == 0
