@@ -55,6 +55,7 @@ pub fn Read.start(take request: Request, is_lean: Bool) -> (Read, Step) {
 
   picked = if is_lean { request.ballot.pick() } else { [] }
   var peers = List<Peer>(), messages = List<Message>()
+  peers.reserve(request.size())
   for at in 0..request.size() {
     // Without this, the proof takes most of a minute to find.
     invariant is_opening(messages, request, request.ballot.replicas()[..at])
