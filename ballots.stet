@@ -4,7 +4,7 @@ import ./clusters { Cluster, Replica }
 import ./levels { Level, LevelError, Need }
 import ./moves { Side }
 import ./quotas { Quota, count_members, for_both_clusters, for_handover }
-import ./scopes { Scope }
+import ./scopes { Scope, everyone_is_enough }
 
 // A need that can't be met, and how many of its replicas had confirmed or still could have. On a
 // move, `side` says whose need it is.
@@ -19,7 +19,7 @@ pub type Ballot {
   needs: List<Need>,
   quotas: List<Quota>,
 }
-  claim @cluster == @scope.everyone()
+  claim @cluster == @scope.everyone() and @is_accepted()
   claim every quota in @quotas { quota.move.everyone == @cluster }
   claim every names: List<Text> {
     @is_met_by(names)
@@ -85,6 +85,12 @@ pub inline fn Ballot.is_met(self, votes: [Bool]) -> Bool {
 
 // The replicas that a lean read begins with.
 pub fn Ballot.pick(self) -> List<Bool> {
+  claim result.size == @replicas().size and @is_met_by(@voters(result))
+  claim any at, replica in @replicas() { result[at] and @reaches(replica) } by {
+    everyone_is_enough(@scope, @level)
+    one_is_missing(self, @voters(result), [])
+  }
+
   size = @replicas().size
   @top_up(List.filled(size, false), List.filled(size, true))
 }
@@ -93,15 +99,29 @@ pub fn Ballot.pick(self) -> List<Bool> {
 // met. That comes to the first few candidates for each need.
 pub fn Ballot.top_up(self, take votes: List<Bool>, candidates: [Bool]) -> List<Bool> {
   require votes.size == @replicas().size and candidates.size == @replicas().size
+  spec all_are_candidates = every candidate in candidates { candidate }
+  claim adds_only(old votes, result, candidates)
+  claim result == old votes or @needs_more_than(old votes)
+  claim if all_are_candidates { @is_met_by(@voters(result)) }
 
-  for need in @needs {
-    missing = need.count - @count(need, votes)
-    add_first(edit votes, missing, at => candidates[at] and need.covers(@replicas()[at]))
+  spec was_met = @is_met(votes)
+  for done, need in @needs {
+    invariant adds_only(old votes, votes, candidates) and if was_met { votes == old votes }
+    invariant if all_are_candidates {
+      every met in @needs[..done] { met.is_met_by(@voters(votes), @cluster) }
+    }
+
+    @top_up_need(need, edit votes, candidates)
   }
 
-  for quota in @quotas {
-    missing = quota.need.count - @count_side(quota, votes)
-    add_first(edit votes, missing, at => candidates[at] and quota.counted[at])
+  for done, quota in @quotas {
+    invariant adds_only(old votes, votes, candidates) and if was_met { votes == old votes }
+    invariant if all_are_candidates {
+      (every met in @needs { met.is_met_by(@voters(votes), @cluster) })
+        and every met in @quotas[..done] { met.is_met_by(@voters(votes)) }
+    }
+
+    @top_up_quota(quota, edit votes, candidates)
   }
 
   votes
@@ -169,21 +189,134 @@ fn Ballot.count_side(self, quota: Quota, votes: [Bool]) -> Int {
   count
 }
 
-// Makes the first `count` of the false votes that are eligible true, or all of them if they're
-// fewer.
-fn add_first(edit votes: [Bool], count: Int, is_eligible: pure fn(Int) -> Bool) {
-  var added = 0
+fn Ballot.top_up_need(self, need: Need, edit votes: [Bool], candidates: [Bool]) {
+  proved require votes.size == @replicas().size and candidates.size == @replicas().size
+  proved require @needs.has(need)
+  claim adds_only(old votes, votes, candidates)
+  claim @keeps_met(@voters(old votes), @voters(votes))
+  claim if need.is_met_by(@voters(old votes), @cluster) { votes == old votes }
+  claim if every candidate in candidates { candidate } { need.is_met_by(@voters(votes), @cluster) }
+
+  count = @count(need, votes)
+  add_first(edit votes, count, need.count, at => candidates[at] and need.covers(@replicas()[at]))
+  proof count_added(self, old votes, votes, replica => need.covers(replica), votes.size)
+  proof everyone_is_enough(@scope, @level)
+  prove @is_met_by(@replicas().map(replica => replica.name))
+  prove need.is_met_by(@replicas().map(replica => replica.name), @cluster)
+  proof all_count_alike(self, votes, replica => need.covers(replica))
+  proof more_keep_met(self, @voters(old votes), @voters(votes))
+}
+
+fn Ballot.top_up_quota(self, quota: Quota, edit votes: [Bool], candidates: [Bool]) {
+  proved require votes.size == @replicas().size and candidates.size == @replicas().size
+  proved require @quotas.has(quota)
+  claim adds_only(old votes, votes, candidates)
+  claim @keeps_met(@voters(old votes), @voters(votes))
+  claim if quota.is_met_by(@voters(old votes)) { votes == old votes }
+  claim if every candidate in candidates { candidate } { quota.is_met_by(@voters(votes)) }
+
+  count = @count_side(quota, votes)
+  add_first(edit votes, count, quota.need.count, at => candidates[at] and quota.counted[at])
+  proof count_added(self, old votes, votes, replica => quota.covers(replica), votes.size)
+  proof count_members(quota, @voters(old votes))
+  proof count_members(quota, @voters(votes))
+  proof count_members(quota, @replicas().map(replica => replica.name))
+  proof everyone_is_enough(@scope, @level)
+  prove @is_met_by(@replicas().map(replica => replica.name))
+  prove quota.is_met_by(@replicas().map(replica => replica.name))
+  proof all_count_alike(self, votes, replica => quota.covers(replica))
+  proof more_keep_met(self, @voters(old votes), @voters(votes))
+}
+
+// Makes the first eligible votes true, until those and the `count` that there are come to `wanted`.
+fn add_first(edit votes: [Bool], count: Int, wanted: Int, is_eligible: pure fn(Int) -> Bool) {
+  claim every at, vote in votes { vote == (old votes)[at] or (vote and is_eligible(at)) }
+  claim if count >= wanted { votes == old votes }
+  claim count + changes(old votes, votes, votes.size) >= wanted
+    or every at, vote in votes { vote or not is_eligible(at) }
+
+  var total = count
   for at in 0..votes.size {
-    if added < count and not votes[at] and is_eligible(at) {
+    invariant total == count + changes(old votes, votes, at)
+    invariant total >= wanted or every done in 0..at { votes[done] or not is_eligible(done) }
+
+    if total < wanted and not votes[at] and is_eligible(at) {
       votes[at] = true
-      added += 1
+      total += 1
     }
   }
+}
+
+// Whether the only votes that changed are candidates' that became true.
+spec fn adds_only(before: [Bool], after: [Bool], candidates: [Bool]) -> Bool {
+  after.size == before.size
+    and every at, vote in after { vote == before[at] or (vote and candidates.get(at) == true) }
+}
+
+// Whether `after` meets each need and quota that `before` does.
+spec fn Ballot.keeps_met(self, before: [Text], after: [Text]) -> Bool {
+  (every need in @needs {
+    not need.is_met_by(before, @cluster) or need.is_met_by(after, @cluster)
+  }) and every quota in @quotas { not quota.is_met_by(before) or quota.is_met_by(after) }
+}
+
+proof fn more_keep_met(ballot: Ballot, before: [Text], after: [Text]) {
+  require every name in before { after.has(name) }
+  claim ballot.keeps_met(before, after)
+}
+
+// Once all of the replicas that count have voted, the votes count for as much as everyone's would.
+proof fn all_count_alike(ballot: Ballot, votes: [Bool], counts: fn(Replica) -> Bool) {
+  spec replicas = ballot.replicas()
+  spec everyone = replicas.map(replica => replica.name)
+
+  require votes.size == replicas.size
+
+  claim (any at, replica in replicas { counts(replica) and not votes[at] })
+    or replicas.count(replica => counts(replica) and ballot.voters(votes).has(replica.name))
+      >= replicas.count(replica => counts(replica) and everyone.has(replica.name))
+}
+
+// How many of the first `size` votes differ.
+spec fn changes(before: [Bool], after: [Bool], size: Int) -> Int {
+  range_list(0, size).count(at => before.get(at) != after.get(at))
+}
+
+// If each vote that changed is a new one that counts, the count rises by that many.
+proof fn count_added(
+  ballot: Ballot,
+  before: [Bool],
+  after: [Bool],
+  counts: fn(Replica) -> Bool,
+  size: Int,
+) {
+  spec replicas = ballot.replicas()
+
+  require before.size == replicas.size
+    and after.size == replicas.size
+    and 0 <= size <= replicas.size
+  require every at, replica in replicas {
+    before[at] == after[at] or (after[at] and counts(replica))
+  }
+
+  claim replicas[..size].count(
+    replica => counts(replica) and ballot.voters(after).has(replica.name)
+  )
+    == replicas[..size].count(
+      replica => counts(replica) and ballot.voters(before).has(replica.name)
+    ) + changes(before, after, size)
+
+  if size > 0 { count_added(ballot, before, after, counts, size - 1) }
 }
 
 pub spec fn Ballot.is_met_by(self, names: [Text]) -> Bool {
   opaque
   @scope.is_met_by(@level, names)
+}
+
+spec fn Ballot.is_accepted(self) -> Bool {
+  opaque
+  @scope.accepts(@level)
 }
 
 pub spec fn Ballot.reaches(self, replica: Replica) -> Bool {

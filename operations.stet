@@ -1,7 +1,7 @@
 // A read or a write that's under way.
 import ./messages { Reply }
 import ./progress { Progress }
-import ./reads { Read, are_unsent, is_sound_follow_up, is_sound_read }
+import ./reads { Read, are_unsent, is_sound_read }
 import ./requests { Outcome, Request, Step }
 import ./writes { Write, is_sound_write }
 
@@ -74,9 +74,8 @@ pub spec fn Operation.may_send(self, step: Step, replies: [Reply]) -> Bool {
   match self {
     :reading(reading) => step.hints.size == 0
       and are_unsent(step.messages, reading.sent)
-      and every message in step.messages {
-        is_sound_follow_up(message, reading.request, reading.request.heard + replies)
-      }
+      and reading.may_send(step, replies)
+      and reading.is_frugal(step, replies)
     :writing(write) => step.messages.size == 0
       and every hint in step.hints { write.may_leave(hint, replies) }
   }

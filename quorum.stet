@@ -119,7 +119,7 @@ pub fn Coordinator.read(edit self, cluster: Cluster, key: [u8], level: Level) ->
   claim succeeds == level.suits(cluster)
   claim if fails { identical(self, old self) }
   claim if succeeds {
-    @has_begun_read(old self, result, :cluster(cluster), key, level)
+    @has_begun_read(old self, result, :cluster(cluster), key, level, is_lean: false)
   }
 
   claim identical(@hints, old @hints)
@@ -134,7 +134,10 @@ pub fn Coordinator.read_on_move(edit self, move: Move, key: [u8], level: Level) 
     fails LevelError {
   claim succeeds == (level.suits(move.old_cluster) and level.suits(move.new_cluster))
   claim if fails { identical(self, old self) }
-  claim if succeeds { @has_begun_read(old self, result, :move(move), key, level) }
+  claim if succeeds {
+    @has_begun_read(old self, result, :move(move), key, level, is_lean: false)
+  }
+
   claim identical(@hints, old @hints)
   claim terminates
   claim never panics except [out_of_ids]
@@ -150,7 +153,7 @@ pub fn Coordinator.lean_read(edit self, cluster: Cluster, key: [u8], level: Leve
   claim succeeds == level.suits(cluster)
   claim if fails { identical(self, old self) }
   claim if succeeds {
-    @has_begun_read(old self, result, :cluster(cluster), key, level)
+    @has_begun_read(old self, result, :cluster(cluster), key, level, is_lean: true)
   }
 
   claim identical(@hints, old @hints)
@@ -165,7 +168,10 @@ pub fn Coordinator.lean_read_on_move(edit self, move: Move, key: [u8], level: Le
     fails LevelError {
   claim succeeds == (level.suits(move.old_cluster) and level.suits(move.new_cluster))
   claim if fails { identical(self, old self) }
-  claim if succeeds { @has_begun_read(old self, result, :move(move), key, level) }
+  claim if succeeds {
+    @has_begun_read(old self, result, :move(move), key, level, is_lean: true)
+  }
+
   claim identical(@hints, old @hints)
   claim terminates
   claim never panics except [out_of_ids]
@@ -180,7 +186,7 @@ pub fn Coordinator.hand_over(edit self, move: Move, key: [u8], level: Level) -> 
   claim succeeds == (level.suits(move.old_cluster) and level.suits(move.new_cluster))
   claim if fails { identical(self, old self) }
   claim if succeeds {
-    @has_begun_read(old self, result, :handover(move), key, level)
+    @has_begun_read(old self, result, :handover(move), key, level, is_lean: false)
   }
 
   claim identical(@hints, old @hints)
@@ -282,7 +288,10 @@ fn Coordinator.begin_write(
 fn Coordinator.begin_read(edit self, scope: Scope, key: [u8], level: Level, is_lean: Bool) -> Step {
   claim succeeds == scope.accepts(level)
   claim if fails { identical(self, old self) }
-  claim if succeeds { @has_begun_read(old self, result, scope, key, level) }
+  claim if succeeds {
+    @has_begun_read(old self, result, scope, key, level, is_lean)
+  }
+
   claim identical(@hints, old @hints)
 
   (reading, step) = Read.start(@new_request(scope, key, level), is_lean)
@@ -343,10 +352,12 @@ spec fn Coordinator.has_begun_read(
   scope: Scope,
   key: [u8],
   level: Level,
+  is_lean: Bool,
 ) -> Bool {
   @has_begun(earlier, step)
     and @pending.get(step.request) is some(:reading(begun))
     and begun.request.is_new(scope, key, level)
+    and begun.is_lean == is_lean
     and begun.opens_with(step)
 }
 

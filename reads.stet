@@ -26,6 +26,8 @@ data Peer { status: Status, report: Report? = none }
 pub type Read {
   pub readonly request: Request,
   pub readonly is_lean: Bool,
+  // The replicas that a lean read began with.
+  picked: ProofOnly<List<Text>>,
   peers: List<Peer>,
   // The newest full record that it has been sent.
   best: Record? = none,
@@ -48,25 +50,47 @@ pub type Read {
     }
   }
   claim every message in @sent { @is_done_with(message) }
+  claim @peers.any(peer => peer.status is :awaiting_record)
+    or @has_lost_one()
+    or was_sent_a_record(@request, @request.heard)
+  claim if @is_lean {
+    any names: List<Text> { names == @picked and @request.ballot.is_met_by(names) }
+  }
+  claim every at, peer in @peers {
+    name = @request.ballot.replicas()[at].name
+    if peer.status is :spare {
+      @is_lean
+        and peer.report is none
+        and not @picked.has(name)
+        and is_unheard(name, @request, @request.heard)
+    }
+  }
 
 pub fn Read.start(take request: Request, is_lean: Bool) -> (Read, Step) {
   proved require request.heard.size == 0
-  claim result.0.opens_with(result.1) and result.0.progress().begins_with(result.1)
+  claim result.0.opens_with(result.1)
+  claim result.0.progress().begins_with(result.1)
+  claim result.0.is_lean == is_lean
 
   picked = if is_lean { request.ballot.pick() } else { [] }
+  spec names = if is_lean { request.ballot.voters(picked) } else { [] }
   var peers = List<Peer>(), messages = List<Message>()
   peers.reserve(request.size())
   for at in 0..request.size() {
     // Without this, the proof takes most of a minute to find.
-    invariant is_opening(messages, request, request.ballot.replicas()[..at])
+    invariant is_opening(messages, request, request.ballot.replicas()[..at], is_lean, names)
     invariant peers.size == at and every done, peer in peers {
       name = request.ballot.replicas()[done].name
       peer.report is none
-        and peer.is_awaited() == request.ballot.reaches(request.ballot.replicas()[done])
-        and (peer.status is :absent or any message in messages {
+        and (peer.status is not :absent) == request.ballot.reaches(request.ballot.replicas()[done])
+        and peer.status is not (:idle | :awaiting_repair(_))
+        and (peer.status is :absent or (peer.status is :spare) == (is_lean and not picked[done]))
+        and (peer.status is :absent | :spare or any message in messages {
           message.to == name and peer.standing().is_due_to(message.ask)
         })
     }
+
+    invariant messages.is_empty() or peers.any(peer => peer.status is :awaiting_record)
 
     if not request.ballot.involves(at) {
       peers.push(Peer { status: :absent })
@@ -81,12 +105,18 @@ pub fn Read.start(take request: Request, is_lean: Bool) -> (Read, Step) {
     }
   }
 
+  prove peers.any(peer => peer.is_awaited())
+  prove peers.any(peer => peer.status is :awaiting_record)
   step = Step { request: request.id, messages }
-  (Read { request, is_lean, peers, sent: proof_only(step.messages) }, step)
+  (
+    Read { request, is_lean, picked: proof_only(names), peers, sent: proof_only(step.messages) },
+    step,
+  )
 }
 
 pub fn Read.receive(edit self, reply: Reply) -> Step {
-  claim @follows(old self, [reply], result)
+  claim @follows(old self, [reply], result) and (old self).may_send(result, [reply])
+  claim (old self).is_frugal(result, [reply])
   claim @progress().follows((old self).progress(), [reply], result)
   claim (old self).progress().fails_fairly([reply], result)
   claim if result.is_finished { (old self).is_repaired_by([reply]) }
@@ -115,7 +145,8 @@ pub fn Read.receive(edit self, reply: Reply) -> Step {
 }
 
 pub fn Read.time_out(edit self) -> Step {
-  claim @follows(old self, [], result)
+  claim @follows(old self, [], result) and (old self).may_send(result, [])
+  claim (old self).is_frugal(result, [])
   claim @progress().follows((old self).progress(), [], result)
   claim (old self).progress().fails_fairly([], result)
   claim if result.is_finished { (old self).is_repaired_by([]) }
@@ -129,11 +160,24 @@ pub fn Read.time_out(edit self) -> Step {
 
 fn Read.next_step(edit self) -> Step {
   claim @follows(old self, [], result)
+  claim every message in result.messages {
+    is_sound_follow_up(message, @request, @request.heard)
+      or ((old self).is_for_spare(message)
+        and not @request.has_outcome
+        and (old self).has_lost_a_pick())
+  }
+
+  claim result.messages.size == 0
+    or (old self).has_lost_one()
+    or is_disputed(@request, @request.heard)
   claim @has_asked(old self, result.messages) and @present_count() == (old self).present_count()
+  claim not result.is_finished or result.messages.size == 0
   claim result.is_finished == not @peers.any(peer => peer.is_awaited())
   claim if result.is_finished {
     every at, replica in @request.ballot.replicas() {
-      @peers[at].status is :absent or has_caught_up(replica.name, @request, @request.heard)
+      @peers[at].status is :absent
+        or (@peers[at].status is :spare and (old @peers)[at].status is :spare)
+        or has_caught_up(replica.name, @request, @request.heard)
     }
   }
 
@@ -145,18 +189,23 @@ fn Read.next_step(edit self) -> Step {
     @request.ballot.needs_more_than(@peers.map(peer => peer.status is not :absent))
   }
 
-  best = @best?.fingerprint
-  has_newest = not @peers.any(peer => peer.is_ahead_of(best))
+  has_newest = not @peers.any(peer => peer.is_ahead_of(@best?.fingerprint))
   var messages = if has_newest { @repair() } else { @fetch() }
-  @sent = proof_only(@sent + messages)
+  spec asked = self
+  outcome = @conclude(has_newest)
+  prove @has_asked(old self, messages) by { asked_in_turn(old self, asked, self, messages, []) }
+  if @is_lean and not @request.has_outcome {
+    spec before = self
+    spec first = messages
+    prove every message in messages { not before.is_unasked(message.to) }
+    stand_ins = @ask_spares()
+    spec second = stand_ins
+    messages.append(stand_ins)
+    prove are_unsent(messages, @sent)
+    prove @has_asked(old self, messages) by { asked_in_turn(old self, before, self, first, second) }
+  }
 
-  confirmed = @peers.map(peer => peer.confirms(best))
-  may_get_newer =
-    @peers.any(peer => peer.status is :awaiting_fingerprint | :awaiting_record | :spare)
-  possible = @peers.map(peer => peer.could_confirm(best, may_get_newer))
-  success: Verdict? = if has_newest { Verdict.read(@best) } else { none }
-  outcome = @request.conclude(confirmed, possible, success)
-  if @is_lean and not @request.has_outcome { messages.append(@ask_spares()) }
+  @sent = proof_only(@sent + messages)
   Step {
     request: @request.id,
     messages,
@@ -165,11 +214,38 @@ fn Read.next_step(edit self) -> Step {
   }
 }
 
+// Returns the outcome, if it's due. A spare counts as a replica that could still confirm.
+fn Read.conclude(edit self, has_newest: Bool) -> Outcome? {
+  proved require @peers.any(peer => peer.is_awaited()) or (has_newest and @is_settled())
+  claim identical(self, Read { ..old self, request: @request })
+  claim @request.continues(old @request, [])
+  claim @request.has_outcome == (old @request.has_outcome or result is not none)
+  claim if old @request.has_outcome { result is none }
+  claim @request.has_outcome or @is_short_if_idle()
+  claim @request.has_outcome or @peers.any(peer => peer.is_awaited() or peer.status is :spare)
+  claim if result is some(outcome) and outcome.is_success() {
+    is_sound_read(outcome, @request, @request.heard)
+  }
+
+  claim if result is some(outcome) and not outcome.is_success() {
+    @request.ballot.needs_more_than(@peers.map(peer => peer.status is not :absent))
+  }
+
+  best = @best?.fingerprint
+  confirmed = @peers.map(peer => peer.confirms(best))
+  may_get_newer =
+    @peers.any(peer => peer.status is :awaiting_fingerprint | :awaiting_record | :spare)
+  possible = @peers.map(peer => peer.could_confirm(best, may_get_newer))
+  success: Verdict? = if has_newest { Verdict.read(@best) } else { none }
+  @request.conclude(confirmed, possible, success)
+}
+
 // Asks the replica with the newest fingerprint for its record, unless a record is on its way.
 fn Read.fetch(edit self) -> List<Message> {
   claim @has_same_knowledge(old self) and @has_asked(old self, result)
   claim every message in result { is_sound_follow_up(message, @request, @request.heard) }
   claim @sends_anew(old self, result)
+  claim result.size == 0 or (old self).has_lost_one() or is_disputed(@request, @request.heard)
   claim if (old @peers).any(peer => peer.is_ahead_of(@best?.fingerprint)) {
     @peers.any(peer => peer.is_awaited())
   }
@@ -206,6 +282,8 @@ fn Read.repair(edit self) -> List<Message> {
   claim @has_same_knowledge(old self) and @has_asked(old self, result)
   claim every message in result { is_sound_follow_up(message, @request, @request.heard) }
   claim @sends_anew(old self, result)
+  claim result.size == 0 or @peers.any(peer => peer.is_awaited())
+  claim result.size == 0 or is_disputed(@request, @request.heard)
   claim if @best is some(best) {
     every peer in @peers { not peer.needs_repair(best.fingerprint) }
   }
@@ -232,27 +310,74 @@ fn Read.repair(edit self) -> List<Message> {
 
 // Asks for the fingerprints of the spares that the read now needs, which is usually none.
 fn Read.ask_spares(edit self) -> List<Message> {
+  proved require @is_lean and @is_short_if_idle()
+  claim @has_same_knowledge(old self) and @has_asked(old self, result)
+  claim every message in result {
+    (old self).is_for_spare(message) and (old self).has_lost_a_pick()
+  }
+
+  claim every message in result { (old self).is_unasked(message.to) }
+  claim @sends_anew(old self, result)
+  claim every at, peer in old @peers { peer.status is :spare or @peers[at] == peer }
+  claim result.size == 0 or @peers.any(peer => peer.is_awaited())
+  claim if (old @peers).any(peer => peer.status is :spare) { @peers.any(peer => peer.is_awaited()) }
+
   needed = @needed_spares()
   var messages = List<Message>()
   for at in 0..@peers.size {
+    invariant every later in at..@peers.size { @peers[later] == (old @peers)[later] }
+    invariant every done in 0..at {
+      @peers[done]
+        == if (old @peers)[done].status is :spare and needed[done] {
+          Peer { status: :awaiting_fingerprint }
+        } else {
+          (old @peers)[done]
+        }
+    }
+
+    invariant every message in messages {
+      any done in 0..at {
+        (old @peers)[done].status is :spare
+          and needed[done]
+          and message == @request.message(done, :send_fingerprint)
+      }
+    }
+
+    invariant are_unsent(messages, @sent)
+
     if @peers[at].status is :spare and needed[at] {
+      prove not (old self).is_done_with(@request.message(at, :send_fingerprint))
       @peers[at].status = :awaiting_fingerprint
       messages.push(@request.message(at, :send_fingerprint))
     }
   }
 
-  @sent = proof_only(@sent + messages)
   messages
 }
 
 // Has a true vote for each spare that makes up for the replicas that can no longer confirm.
 fn Read.needed_spares(self) -> List<Bool> {
+  proved require @is_lean and @is_short_if_idle()
+  spec is_any_needed = any at, peer in @peers { peer.status is :spare and result.get(at) == true }
+  claim result.size == @peers.size
+  claim if is_any_needed { @has_lost_a_pick() }
+  claim if @peers.any(peer => peer.status is :spare) {
+    is_any_needed or @peers.any(peer => peer.is_awaited())
+  }
+
   best = @best?.fingerprint
   may_get_newer = @peers.any(peer => peer.status is :awaiting_fingerprint | :awaiting_record)
   hopeful =
     @peers.map(peer => peer.status is not :spare and peer.could_confirm(best, may_get_newer))
   spares = @peers.map(peer => peer.status is :spare)
   var needed = @request.ballot.top_up(hopeful, spares)
+  prove if @request.ballot.needs_more_than(hopeful) { @has_lost_a_pick() } by {
+    a_pick_is_lost(self, hopeful)
+  }
+
+  prove if not @peers.any(peer => peer.is_awaited()) { @has_lost_a_pick() } by {
+    a_pick_is_lost(self, @peers.map(peer => peer.status is :idle))
+  }
 
   // The level may hang on a replica that reported a newer record and dropped out. Any spare could
   // have that record, even one that counts toward no unmet need.
@@ -272,6 +397,7 @@ fn Peer.after(self, answer: Answer) -> Peer {
   }
 
   claim if @status is :absent { result.status is :absent }
+  claim if result.status is :spare { result == self and answer is :failed }
 
   if answer is :failed {
     return if @is_awaited() { Peer { ..self, status: :absent } } else { self }
@@ -324,13 +450,22 @@ fn Peer.could_confirm(self, best: Fingerprint?, may_get_newer: Bool) -> Bool {
 pub spec fn Read.opens_with(self, step: Step) -> Bool {
   step.hints.size == 0
     and @sent == step.messages
-    and is_opening(step.messages, @request, @request.ballot.replicas())
+    and is_opening(step.messages, @request, @request.ballot.replicas(), @is_lean, @picked)
+    and if @is_lean { @request.ballot.is_met_by(@picked) }
 }
 
 // Whether the messages just ask each of these replicas that the ballot reaches, in order: the
-// first for its record, and the rest for their fingerprints.
-spec fn is_opening(messages: [Message], request: Request, replicas: [Replica]) -> Bool {
-  asked = replicas.filter(replica => request.ballot.reaches(replica))
+// first for its record, and the rest for their fingerprints. A lean read only asks those it picked.
+spec fn is_opening(
+  messages: [Message],
+  request: Request,
+  replicas: [Replica],
+  is_lean: Bool,
+  picked: [Text],
+) -> Bool {
+  asked = replicas.filter(
+    replica => request.ballot.reaches(replica) and (not is_lean or picked.has(replica.name))
+  )
   messages.size == asked.size and every at, message in messages {
     request.labels(message)
       and message.to == asked[at].name
@@ -368,13 +503,124 @@ spec fn Peer.standing(self) -> Standing {
 pub spec fn Read.follows(self, earlier: Read, replies: [Reply], step: Step) -> Bool {
   @request.continues(earlier.request, replies)
     and step.concludes_once(earlier.request, @request)
+    and @is_lean == earlier.is_lean
+    and @picked == earlier.picked
     and step.hints.size == 0
     and @sent == earlier.sent + step.messages
     and are_unsent(step.messages, earlier.sent)
-    and (every message in step.messages { is_sound_follow_up(message, @request, @request.heard) })
     and if step.outcome is some(outcome) and outcome.is_success() {
       is_sound_read(outcome, @request, @request.heard)
     }
+}
+
+// Whether the read may send this step's messages, given these replies. It only turns to a spare
+// before its outcome, and once it has lost a replica that it picked.
+pub spec fn Read.may_send(self, step: Step, replies: [Reply]) -> Bool {
+  every message in step.messages {
+    is_sound_follow_up(message, @request, @request.heard + replies)
+      or (@is_for_spare(message)
+        and not @request.has_outcome
+        and step.outcome is none
+        and any at, replica in @request.ballot.replicas() {
+          @has_picked(replica) and @progress().loses(at, replies)
+        })
+  }
+}
+
+// Whether the step sends nothing, unless a replica has dropped out or two answers differ. So
+// replicas that agree only cost their opening messages.
+pub spec fn Read.is_frugal(self, step: Step, replies: [Reply]) -> Bool {
+  step.messages.size == 0
+    or is_disputed(@request, @request.heard + replies)
+    or any at, replica in @request.ballot.replicas() {
+      @request.ballot.reaches(replica) and @progress().loses(at, replies)
+    }
+}
+
+// Whether the request's replicas have shown it two different records, counting none as one.
+spec fn is_disputed(request: Request, heard: [Reply]) -> Bool {
+  any first in heard {
+    any second in heard {
+      request.owns(first)
+        and request.owns(second)
+        and first.answer is not :failed
+        and second.answer is not :failed
+        and first.answer.held() != second.answer.held()
+    }
+  }
+}
+
+spec fn was_sent_a_record(request: Request, heard: [Reply]) -> Bool {
+  any reply in heard { request.owns(reply) and reply.answer is :record(_) }
+}
+
+spec fn Read.has_lost_one(self) -> Bool {
+  any at, replica in @request.ballot.replicas() {
+    @request.ballot.reaches(replica) and @peers.get(at)?.status is some(:absent)
+  }
+}
+
+// Whether this is a lean read, and the message asks a replica within its reach, which it didn't
+// pick, for a fingerprint.
+spec fn Read.is_for_spare(self, message: Message) -> Bool {
+  @is_lean
+    and @request.labels(message)
+    and message.ask is :send_fingerprint
+    and not @picked.has(message.to)
+    and any replica in @request.ballot.replicas() {
+      replica.name == message.to and @request.ballot.reaches(replica)
+    }
+}
+
+spec fn Read.has_picked(self, replica: Replica) -> Bool {
+  @picked.has(replica.name) and @request.ballot.reaches(replica)
+}
+
+spec fn Read.has_lost_a_pick(self) -> Bool {
+  any at, replica in @request.ballot.replicas() {
+    @has_picked(replica) and @peers[at].status is :absent
+  }
+}
+
+// Whether the read is waiting for someone, or else the replicas that it has left are too few.
+spec fn Read.is_short_if_idle(self) -> Bool {
+  @peers.any(peer => peer.is_awaited())
+    or @request.ballot.needs_more_than(@peers.map(peer => peer.status is :idle))
+}
+
+spec fn Read.is_unasked(self, name: Text) -> Bool {
+  any at, replica in @request.ballot.replicas() {
+    replica.name == name and @peers[at].status is :spare
+  }
+}
+
+// The replicas that a lean read picked are enough, so it only falls short by losing one.
+proof fn a_pick_is_lost(reading: Read, votes: [Bool]) {
+  require reading.is_lean and reading.request.ballot.needs_more_than(votes)
+  require votes.size == reading.peers.size
+  require every at, peer in reading.peers { votes[at] or peer.status is :spare | :absent }
+  claim reading.has_lost_a_pick()
+
+  prove any at, replica in reading.request.ballot.replicas() {
+    reading.has_picked(replica) and votes.get(at) == false
+  }
+}
+
+// Whether each replica that has answered, and owes nothing more, confirms the best record.
+spec fn Read.is_settled(self) -> Bool {
+  every peer in @peers {
+    peer.status is not :idle or peer.confirms(@best?.fingerprint)
+  }
+}
+
+proof fn asked_in_turn(start: Read, middle: Read, end: Read, first: [Message], second: [Message]) {
+  require middle.has_asked(start, first) and end.has_asked(middle, second)
+  require identical(middle.request.ballot, end.request.ballot)
+  claim end.has_asked(start, first + second)
+}
+
+spec fn is_unheard(name: Text, request: Request, heard: [Reply]) -> Bool {
+  every reply in heard { not request.is_answered_by(reply, name) }
 }
 
 // The result is the newest record that a replica sent, or none. Enough different replicas confirmed
@@ -390,9 +636,9 @@ pub spec fn is_sound_read(outcome: Outcome, request: Request, heard: [Reply]) ->
     }
 }
 
-// After its first messages, a read only turns to replicas within its reach that have answered.
-// It asks one for a record that's newer than any it has been sent, or it sends the newest of those
-// to one that has shown an older record.
+// After its first messages, and spares aside, a read only turns to replicas within its reach that
+// have answered. It asks one for a record that's newer than any it has been sent, or it sends the
+// newest of those to one that has shown an older record.
 pub spec fn is_sound_follow_up(message: Message, request: Request, heard: [Reply]) -> Bool {
   request.labels(message)
     and (any replica in request.ballot.replicas() {
@@ -436,11 +682,15 @@ spec fn Report.was_made_by(self, name: Text, request: Request) -> Bool {
     and not is_older(@newest, @first)
 }
 
-// Whether, given these further replies, each replica has either caught up or is absent.
+// Whether, given these further replies, each replica has either caught up or is absent. A lean read
+// may also leave one that it has neither asked nor heard from.
 pub spec fn Read.is_repaired_by(self, replies: [Reply]) -> Bool {
   every at, replica in @request.ballot.replicas() {
     @progress().loses(at, replies)
       or has_caught_up(replica.name, @request, @request.heard + replies)
+      or (@is_lean
+        and not @sent.any(message => message.to == replica.name)
+        and is_unheard(replica.name, @request, @request.heard + replies))
   }
 }
 
@@ -470,7 +720,7 @@ spec fn Read.is_done_with(self, message: Message) -> Bool {
 
 spec fn Peer.is_done_with(self, ask: Ask, best: Fingerprint?) -> Bool {
   @status is :absent or match ask {
-    :send_fingerprint => true
+    :send_fingerprint => @status is not :spare
     :send_record => @status is :awaiting_record or (@report is not none and not @is_ahead_of(best))
     :store(record) => (@status is :awaiting_repair(sent) and not is_older(sent, record.fingerprint))
       or (@report is some(report) and not is_older(report.newest, record.fingerprint))
@@ -486,9 +736,12 @@ spec fn Read.has_same_knowledge(self, earlier: Read) -> Bool {
   identical(@request, earlier.request)
     and @best == earlier.best
     and @sent == earlier.sent
+    and @is_lean == earlier.is_lean
+    and @picked == earlier.picked
     and @peers.size == earlier.peers.size
     and every at, peer in @peers {
       peer.report == earlier.peers[at].report
         and (peer.status is :absent) == (earlier.peers[at].status is :absent)
+        and (peer.status is not :spare or earlier.peers[at].status is :spare)
     }
 }

@@ -84,6 +84,7 @@ pub fn Request.conclude(
   claim @has_outcome == (old @has_outcome or result is not none)
   claim if old @has_outcome { result is none }
   claim if success is not none and confirmed == possible { @has_outcome }
+  claim if success is not none and not @has_outcome { @ballot.needs_more_than(confirmed) }
   claim if result is some(outcome) { outcome.confirmed == @ballot.voters(confirmed) }
   claim if result is some(outcome) and outcome.is_success() {
     outcome.verdict == old success and @is_met_by(outcome.confirmed)

@@ -47,3 +47,26 @@ pub spec fn Scope.reaches(self, level: Level, replica: Replica) -> Bool {
 spec fn is_met_in_both(level: Level, names: [Text], move: Move) -> Bool {
   level.is_met_by(names, move.old_cluster) and level.is_met_by(names, move.new_cluster)
 }
+
+// A level that's accepted is met once all of the replicas have confirmed, and not before one has.
+pub proof fn everyone_is_enough(scope: Scope, level: Level) {
+  spec names = scope.everyone().replicas().map(replica => replica.name)
+
+  require scope.accepts(level)
+
+  claim scope.is_met_by(level, names) and not scope.is_met_by(level, [])
+
+  prove every replica in scope.everyone().replicas() { names.has(replica.name) }
+  match scope {
+    :cluster(cluster) => all_are_enough(level, names, cluster)
+    :move(move) | :handover(move) => {
+      all_are_enough(level, names, move.old_cluster)
+      all_are_enough(level, names, move.new_cluster)
+    }
+  }
+}
+
+proof fn all_are_enough(level: Level, names: [Text], cluster: Cluster) {
+  require level.suits(cluster) and every replica in cluster.replicas() { names.has(replica.name) }
+  claim level.is_met_by(names, cluster) and not level.is_met_by([], cluster)
+}
