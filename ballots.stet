@@ -105,14 +105,7 @@ pub fn Ballot.top_up(self, take votes: List<Bool>, candidates: [Bool]) -> List<B
   claim if all_are_candidates { @is_met_by(@voters(result)) }
 
   spec was_met = @is_met(votes)
-  for done, need in @needs {
-    invariant adds_only(old votes, votes, candidates) and if was_met { votes == old votes }
-    invariant if all_are_candidates {
-      every met in @needs[..done] { met.is_met_by(@voters(votes), @cluster) }
-    }
-
-    @top_up_need(need, edit votes, candidates)
-  }
+  for need in @needs { @top_up_need(need, edit votes, candidates) }
 
   for done, quota in @quotas {
     invariant adds_only(old votes, votes, candidates) and if was_met { votes == old votes }
@@ -201,7 +194,6 @@ fn Ballot.top_up_need(self, need: Need, edit votes: [Bool], candidates: [Bool]) 
   add_first(edit votes, count, need.count, at => candidates[at] and need.covers(@replicas()[at]))
   proof count_added(self, old votes, votes, replica => need.covers(replica), votes.size)
   proof everyone_is_enough(@scope, @level)
-  prove @is_met_by(@replicas().map(replica => replica.name))
   prove need.is_met_by(@replicas().map(replica => replica.name), @cluster)
   proof all_count_alike(self, votes, replica => need.covers(replica))
   proof more_keep_met(self, @voters(old votes), @voters(votes))
@@ -219,10 +211,8 @@ fn Ballot.top_up_quota(self, quota: Quota, edit votes: [Bool], candidates: [Bool
   add_first(edit votes, count, quota.need.count, at => candidates[at] and quota.counted[at])
   proof count_added(self, old votes, votes, replica => quota.covers(replica), votes.size)
   proof count_members(quota, @voters(old votes))
-  proof count_members(quota, @voters(votes))
   proof count_members(quota, @replicas().map(replica => replica.name))
   proof everyone_is_enough(@scope, @level)
-  prove @is_met_by(@replicas().map(replica => replica.name))
   prove quota.is_met_by(@replicas().map(replica => replica.name))
   proof all_count_alike(self, votes, replica => quota.covers(replica))
   proof more_keep_met(self, @voters(old votes), @voters(votes))

@@ -195,14 +195,9 @@ fn Read.next_step(edit self) -> Step {
   outcome = @conclude(has_newest)
   prove @has_asked(old self, messages) by { asked_in_turn(old self, asked, self, messages, []) }
   if @is_lean and not @request.has_outcome {
-    spec before = self
-    spec first = messages
-    prove every message in messages { not before.is_unasked(message.to) }
-    stand_ins = @ask_spares()
-    spec second = stand_ins
-    messages.append(stand_ins)
-    prove are_unsent(messages, @sent)
-    prove @has_asked(old self, messages) by { asked_in_turn(old self, before, self, first, second) }
+    prove every message in messages { not @is_unasked(message.to) }
+    messages.append(@ask_spares())
+    prove @has_asked(old self, messages)
   }
 
   @sent = proof_only(@sent + messages)
@@ -326,24 +321,6 @@ fn Read.ask_spares(edit self) -> List<Message> {
   var messages = List<Message>()
   for at in 0..@peers.size {
     invariant every later in at..@peers.size { @peers[later] == (old @peers)[later] }
-    invariant every done in 0..at {
-      @peers[done]
-        == if (old @peers)[done].status is :spare and needed[done] {
-          Peer { status: :awaiting_fingerprint }
-        } else {
-          (old @peers)[done]
-        }
-    }
-
-    invariant every message in messages {
-      any done in 0..at {
-        (old @peers)[done].status is :spare
-          and needed[done]
-          and message == @request.message(done, :send_fingerprint)
-      }
-    }
-
-    invariant are_unsent(messages, @sent)
 
     if @peers[at].status is :spare and needed[at] {
       prove not (old self).is_done_with(@request.message(at, :send_fingerprint))
@@ -373,10 +350,6 @@ fn Read.needed_spares(self) -> List<Bool> {
   var needed = @request.ballot.top_up(hopeful, spares)
   prove if @request.ballot.needs_more_than(hopeful) { @has_lost_a_pick() } by {
     a_pick_is_lost(self, hopeful)
-  }
-
-  prove if not @peers.any(peer => peer.is_awaited()) { @has_lost_a_pick() } by {
-    a_pick_is_lost(self, @peers.map(peer => peer.status is :idle))
   }
 
   // The level may hang on a replica that reported a newer record and dropped out. Any spare could
@@ -600,10 +573,6 @@ proof fn a_pick_is_lost(reading: Read, votes: [Bool]) {
   require votes.size == reading.peers.size
   require every at, peer in reading.peers { votes[at] or peer.status is :spare | :absent }
   claim reading.has_lost_a_pick()
-
-  prove any at, replica in reading.request.ballot.replicas() {
-    reading.has_picked(replica) and votes.get(at) == false
-  }
 }
 
 // Whether each replica that has answered, and owes nothing more, confirms the best record.

@@ -60,6 +60,7 @@ pub proof fn everyone_is_enough(scope: Scope, level: Level) {
   match scope {
     :cluster(cluster) => all_are_enough(level, names, cluster)
     :move(move) | :handover(move) => {
+      // A move lists all of the replicas of each cluster.
       all_are_enough(level, names, move.old_cluster)
       all_are_enough(level, names, move.new_cluster)
     }
