@@ -26,7 +26,7 @@ They hold on a cluster, on a move, for handovers and for lean reads.
 - A read at a zone's level only asks the replicas in the zones that the level names. So it never waits for a distant zone, and doesn't repair it either.
 - A read doesn't ask a second replica for the record before its timeout. So while the first is silent, every read of a stored key takes a whole timeout, even at `:one`.
 - If the only replica with the newest version drops out of a read, the read carries on as if it had never answered, provided that the rest can meet the level.
-- A repair that's missed leaves no hint. The next read tries again.
+- A repair that's missed leaves no hint. The next read that asks that replica tries again.
 - Once a read has given up on a replica, it sends it nothing more. What it had said still counts, as does a late answer, so the read doesn't fail while another replica may yet send the record that it reported.
 - A read or handover doesn't fail before it knows which need falls short, even if it can no longer succeed. Say that a replica vouched for version 3 and dropped out, and a joiner then reports version 5. If the joiner sends it, the old cluster may be short, and if not, the joiners are. So the handover only fails at that answer or its timeout.
 - Any reply that shows a replica to be up to date clears its hint for that key, even if the request has ended.
@@ -49,4 +49,5 @@ They hold on a cluster, on a move, for handovers and for lean reads.
 - It fetches and repairs like any read, among the replicas that it hears from. The others in its level's zones are *spares*, and may stay stale.
 - Once the replicas that it has asked can't meet its level, it picks spares by the same rule, and asks them for fingerprints. It doesn't if the spares couldn't help, or once it has an outcome.
 - If a need can only be met by a replica that reported a newer record and dropped out, it asks the remaining spares one at a time, in any of the level's zones, since one of them may have that record.
+- It doesn't ask a spare in place of a slow replica before its timeout.
 - A shortfall counts spares as available, since they could still have confirmed.

@@ -73,10 +73,26 @@ demo/main.stet is a longer one, with two zones and a read repair.
 | `:per_zone([("a", 2), ("b", 1)])` | That many in each of those zones |
 
 - **A write** goes to every replica. Keys and values are bytes. You choose the version, such as a timestamp, and the greatest wins. To delete, write `Record.deletion(version)`. A write that fails isn't undone, and may still be read later.
-- **A read** asks the replicas in its level's zones: the first for its record, and the rest for fingerprints. So list the nearest first, unless it's down: a first replica that's silent costs the read a timeout. Each request takes its own cluster, so different keys can live on different replicas.
+- **A read** asks the replicas in its level's zones: the first for its record, and the rest for fingerprints. So list the nearest first, unless it's down: a first replica that's silent costs the read a timeout. Each request takes its own cluster, so different keys can live on different replicas. A lean read asks fewer (see below).
 - **Hints** are kept in memory, one for each replica and key, and have no limit. Watch `hints.count(name)`, and call `hints.drop(name)` if a replica is gone for good. A write makes its hints when it gives up on a replica, so before you stop a coordinator, call `time_out` on each of `unfinished()` and save theirs.
 - **A replica with its own storage** calls `Response.to(message.ask, held)`, stores `save` durably if there is one, and then sends `message.reply(answer)`. It has to keep deletions, and to do those steps for one key at a time.
 - `Message`, `Reply`, `Hint`, `Record` and `Fingerprint` work with `bytes.encode` and `bytes.try_decode`. Their bytes stay the same from one release to the next: saved/ records their types, and tests/layout.tests has samples. They have no checksum, so add your own. A damaged record can pass for a newer one, and reads would then copy it to the other replicas.
+
+## Lean reads
+`lean_read` and `lean_read_on_move` take the same arguments as `read` and `read_on_move`, and are run the same way, but only ask as many replicas as the level needs. On nine replicas that agree, that's one message at `:one` and five at `:quorum`, in place of nine.
+
+- **It picks replicas in the cluster's or move's order,** taking each that counts toward a need which those already taken don't meet. The first is asked for its record, and the rest for fingerprints. To spread the load, list the replicas in different orders for different keys or coordinators.
+- **It fetches and repairs among the replicas that it hears from.** It doesn't ask the others just to check on them, so **one of those may stay stale,** however often you read, until a hint, a write or another read reaches it.
+- **If picked replicas fail or time out,** it asks as many of the others as it then needs, in the same order. So like any read, it only fails if too many are absent. Keep to the usual rule of starting the timer again whenever a step has messages.
+- **A lean quorum read is as safe as an ordinary one.** It's never older than a quorum write or read that succeeded before it began.
+
+| Choose | When |
+|-|-|
+| A lean read | The key is busy, the replicas are usually up, and you want more replicas to give you more read capacity. |
+| An ordinary read | Waiting matters more than load. It goes on with the quickest replicas' fingerprints, while a lean read waits for those that it picked, and each silent one can cost it a timeout. |
+| An ordinary read | You rely on reads to repair every replica in the level's zones. If a key gets only lean reads, deliver its hints, and make an ordinary read now and then. |
+
+There's no lean handover.
 
 ## Replacing, adding and removing replicas
 Don't just change a cluster's list, or a quorum read can miss a quorum write. Go through a `Move(old, new)`, whose clusters may share all, some or none of their replicas. One that's only in the new cluster is a *joiner*. A move is refused if a name has different zones in the two.
@@ -162,7 +178,7 @@ fn main() {
 ```
 
 ## What's proved
-All of this holds on a cluster, on a move and for handovers, which count as reads.
+All of this holds on a cluster and on a move. Handovers and lean reads count as reads.
 
 **Success**
 - A request only succeeds if the replicas that it lists are distinct, are in its cluster or move, and are as many as its level needs in each zone that it names. On a move that's so in both clusters, and a handover also lists every joiner.
@@ -182,12 +198,15 @@ All of this holds on a cluster, on a move and for handovers, which count as read
 - A request only fails if every set of replicas that would meet its level includes an absent one. For a handover, such a set has every joiner in it. A replica is only absent if it owed the request an answer, and then timed out, failed, didn't store the write, or had lost the record that it had reported.
 - No request gets two outcomes, or finishes without one.
 - A request only goes on while a replica owes it the answer to a message that it sent. A write finishes by its first timeout, and a read by as many timeouts as it has replicas. A read never sends the same message twice, so replies can't keep restarting its timer unless they keep bringing newer records.
-- `write`, `read`, `write_on_move`, `read_on_move`, `hand_over`, `receive`, `time_out` and `deliver_hints` never loop forever or panic, given enough memory. The one exception is the `panic` that `stet add` mentions, which stops a coordinator that has used all 2^63 of its request ids.
+- `write`, `read`, `write_on_move`, `read_on_move`, `lean_read`, `lean_read_on_move`, `hand_over`, `receive`, `time_out` and `deliver_hints` never loop forever or panic, given enough memory. The one exception is the `panic` that `stet add` mentions, which stops a coordinator that has used all 2^63 of its request ids.
 
 **Messages and repairs**
 - A write sends its own key and record to every replica, once.
-- A read asks just the replicas in its level's zones, and a handover those and the joiners, the first for its record and the rest for fingerprints. After that it only asks for a record that's newer than any it has, and only repairs a replica that has shown an older record, with the newest that a replica has sent it.
-- Even after its outcome, a read only finishes once each of those replicas is absent, or has said that it holds the newest record that the read was sent, or a newer one.
+- An ordinary read asks just the replicas in its level's zones, and a handover those and the joiners, the first for its record and the rest for fingerprints.
+- A lean read begins the same way, but with some of those replicas, which are enough to meet its level. It only asks another before its outcome, once one that it picked is absent, and then for a fingerprint.
+- Otherwise a read only asks for a record that's newer than any it has, and only repairs a replica that has shown an older record, with the newest that a replica has sent it.
+- Replicas that agree cost one message each. After its opening messages a read sends nothing, unless two answers differ or a replica that it asked is absent.
+- Even after its outcome, a read only finishes once each replica in its level's zones, and each of a handover's joiners, is absent, or has said that it holds the newest record that the read was sent, or a newer one. A lean read may leave out those that it has neither asked nor heard from.
 - `Response.to` saves a record just if it's newer than the one held, and no message takes a `MemoryReplica` back to an older one.
 - A record gives back the version and value that it was made with. Every message, reply, hint, record and fingerprint decodes to what was encoded.
 
@@ -200,9 +219,9 @@ All of this holds on a cluster, on a move and for handovers, which count as read
 
 ## What's only tested
 - That an outcome comes as soon as it can, that a read doesn't fail while it could still succeed, which shortfalls and replicas a failure lists, and each shortfall's side and place in the list.
-- That replicas which agree cost a single request for the record.
+- Just which replicas a lean read picks, at first and when some drop out, and so that it picks no more than it needs. That's tested against a plain model.
 - That `hints.count` is exact, that a small delivery fills its limit, and that every hint gets its turn while others come, go and are refused.
 - That no other levels overlap, by trying every split of some small clusters.
 - That a fingerprint holds its value's SHA-256, that the greater hash wins a tie, and that the encoded bytes haven't changed. Every build also checks the encoded types against saved/.
 
-tests/network.tests checks every outcome against what the replicas really hold, while three coordinators overlap and restart on a network that loses, repeats and reorders messages. It also overlaps requests on a move with those on both of its clusters.
+tests/network.tests checks every outcome against what the replicas really hold, while three coordinators overlap and restart on a network that loses, repeats and reorders messages. It also overlaps requests on a move with those on both of its clusters, and lean reads with all of them.
