@@ -210,7 +210,7 @@ fn Read.next_step(edit self) -> Step {
 }
 
 // Returns the outcome, if it's due. A spare counts as a replica that could still confirm.
-fn Read.conclude(edit self, has_newest: Bool) -> Outcome? {
+inline fn Read.conclude(edit self, has_newest: Bool) -> Outcome? {
   proved require @peers.any(peer => peer.is_awaited()) or (has_newest and @is_settled())
   claim identical(self, Read { ..old self, request: @request })
   claim @request.continues(old @request, [])
