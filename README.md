@@ -60,7 +60,7 @@ demo/main.stet is a longer one, with two zones and a read repair.
 | In a step | What you do |
 |-|-|
 | `messages` | Send them, and if there are any, start the request's timer again. When it fires, call `time_out`. If you know that a replica is down, pass `message.reply(:failed)` to `receive` instead of waiting. |
-| `outcome` | Answer your client. It comes once, as soon as the level is met or can't be. A read also waits for the newest record that it has heard of. |
+| `outcome` | Answer your client. It comes once, as soon as the level is met or can't be. A read also waits for the newest record in its replicas' first answers, unless those that hold it drop out. |
 | `hints` | Save them, if hints should survive a restart, and restore them with `coordinator.hints.add`. `hints.all()` gives those that are still needed. An older hint can be listed after a newer one, so only overwrite a saved one if `record.replaces` says so. |
 | `is_finished` | Stop the timer. Until then keep going, even after the outcome, since that's when slow replicas get their repairs and hints. |
 
@@ -178,14 +178,15 @@ fn main() {
 ```
 
 ## What's proved
-All of this holds on a cluster and on a move. Handovers and lean reads count as reads.
+All of this holds on a cluster and on a move. Handovers and lean reads count as reads. A replica is *absent* once a request has given up on it, even if it was only slow and answers later.
 
 **Success**
 - A request only succeeds if the replicas that it lists are distinct, are in its cluster or move, and are as many as its level needs in each zone that it names. On a move that's so in both clusters, and a handover also lists every joiner.
 - Each of them is listed because of its own reply to that request and key, so a hint never counts. That reply showed it to hold the record that was written or read, or a newer one.
 - A write that succeeds is `:superseded` just if a replica has shown it a newer record, and names the newest that it was shown.
-- A read's record is the newest that its replicas had sent it, and each listed replica also reported holding nothing newer.
-- So a read is never older than a write or a read of that key that succeeded before it began, if they share a cluster, in any order, and their levels overlap in it. A request on a move has both of its clusters. Levels overlap if they need more replicas between them than the cluster has, or than one zone has (overlap.stet). These always do:
+- A read gives the newest record that a replica had sent it in full. Each listed replica also reported holding nothing newer at some point in the read, though a newer write may have reached it since.
+- So a read is never older than a write or a read of that key that succeeded before it began, if they share a cluster and their levels overlap in it. They may list the cluster in different orders, and a request on a move has both of its clusters.
+- Two levels overlap if between them they need more replicas than the cluster has, or if both set a count for the same zone, and those add up to more than that zone has (overlap.stet). So a `:local_quorum` read can miss a `:quorum` write. These always overlap:
   - `:all` with any level
   - `:quorum` or `:each_quorum` with either of them
   - `:local_quorum` with itself in one zone, or with `:each_quorum`
@@ -195,7 +196,7 @@ All of this holds on a cluster and on a move. Handovers and lean reads count as 
 **Failing and finishing**
 - A level is refused just when it asks for nobody, overall or in a zone that it names, or for more replicas than there are, in either cluster if it's on a move. A refusal changes nothing.
 - A move is refused just when a name has different zones in its two clusters. Its order is the old cluster's, and then the joiners as the new one lists them.
-- A request only fails if every set of replicas that would meet its level includes an absent one. For a handover, such a set has every joiner in it. A replica is only absent if it owed the request an answer, and then timed out, failed, didn't store the write, or had lost the record that it had reported.
+- A request only fails if every set of replicas that would meet its level includes an absent one. For a handover, such a set has every joiner in it. A request only gives up on a replica that owed it an answer, and then timed out, failed, didn't store the write, or had lost the record that it had reported.
 - No request gets two outcomes, or finishes without one.
 - A request only goes on while a replica owes it the answer to a message that it sent. A write finishes by its first timeout, and a read by as many timeouts as it has replicas. A read never sends the same message twice, so replies can't keep restarting its timer unless they keep bringing newer records.
 - `write`, `read`, `write_on_move`, `read_on_move`, `lean_read`, `lean_read_on_move`, `hand_over`, `receive`, `time_out` and `deliver_hints` never loop forever or panic, given enough memory. The one exception is the `panic` that `stet add` mentions, which stops a coordinator that has used all 2^63 of its request ids.
@@ -203,9 +204,9 @@ All of this holds on a cluster and on a move. Handovers and lean reads count as 
 **Messages and repairs**
 - A write sends its own key and record to every replica, once.
 - An ordinary read asks just the replicas in its level's zones, and a handover those and the joiners, the first for its record and the rest for fingerprints.
-- A lean read begins the same way, but with some of those replicas, which are enough to meet its level. It only asks another before its outcome, once one that it picked is absent, and then for a fingerprint.
-- Otherwise a read only asks for a record that's newer than any it has, and only repairs a replica that has shown an older record, with the newest that a replica has sent it.
-- Replicas that agree cost one message each. After its opening messages a read sends nothing, unless two answers differ or a replica that it asked is absent.
+- A lean read begins the same way, but with some of those replicas, which are enough to meet its level. It only turns to another if one that it picked is absent and it has no outcome yet. It then asks for a fingerprint.
+- A read's other messages all fetch or repair. It only fetches a record that's newer than any it has. It only repairs a replica that has shown an older record, and sends it the newest that it has.
+- Replicas that agree, and answer in time, cost one message each. After its opening messages a read sends nothing, unless two answers differ or a replica that it asked is absent.
 - Even after its outcome, a read only finishes once each replica in its level's zones, and each of a handover's joiners, is absent, or has said that it holds the newest record that the read was sent, or a newer one. A lean read may leave out those that it has neither asked nor heard from.
 - `Response.to` saves a record just if it's newer than the one held, and no message takes a `MemoryReplica` back to an older one.
 - A record gives back the version and value that it was made with. Every message, reply, hint, record and fingerprint decodes to what was encoded.
@@ -213,12 +214,14 @@ All of this holds on a cluster and on a move. Handovers and lean reads count as 
 **Hints**
 - When a write stops waiting for a replica, either it has confirmed, or there's a hint with that record or a newer one. The coordinator keeps that hint until a reply shows that the replica has caught up, and no longer, unless you drop it.
 - The coordinator only makes a hint from a write's own key and record, for a replica that timed out or answered without that record, and lists it in the step. `hints.all()` gives just the hints that are kept.
-- A delivery sends a replica's hints as they're kept, each once, up to its limit. Delivering them all to a `MemoryReplica` gives it every write that it missed, or a newer one, and leaves it no hints.
+- A delivery sends a replica's hints as they're kept, each once, up to its limit. Delivering them all to a `MemoryReplica` gives it each hint's record, or a newer one, and leaves it no hints.
 
 **Where the proofs stop.** They take it that replies are truthful, that a replica never loses what it has confirmed, that each coordinator has its own session, and that you call `time_out` when a timer fires. They don't cover your network, your storage or the saving of hints. So a quorum read can miss a quorum write if a wiped replica answers to its old name, or you change a cluster without a move. Nor do they cover a move's three steps: it's up to you to switch every coordinator, and to find every key. Two values with one version are told apart by 128 bits of SHA-256.
 
 ## What's only tested
-- That an outcome comes as soon as it can, that a read doesn't fail while it could still succeed, which shortfalls and replicas a failure lists, and each shortfall's side and place in the list.
+- That an outcome comes as soon as it can, and that a read doesn't fail while it could still succeed. A failure can come late if replicas report newer records and then drop out (see NOTES.md and REVIEWS.md).
+- Which shortfalls and replicas a failure lists, and each shortfall's side and place in the list.
+- That a read waits to fetch a newer record, where the other replicas could meet its level with an older one.
 - Just which replicas a lean read picks, at first and when some drop out, and so that it picks no more than it needs. That's tested against a plain model.
 - That `hints.count` is exact, that a small delivery fills its limit, and that every hint gets its turn while others come, go and are refused.
 - That no other levels overlap, by trying every split of some small clusters.
