@@ -134,6 +134,15 @@ fn Network.run(edit self, edit coordinator: Coordinator, take first: Step) -> Ou
   outcome else panic("a request has an outcome once all of its messages are answered")
 }
 
+fn keys_to_hand_over(move: Move, dead: [Text], storage: Map<Text, MemoryReplica>) -> Set<List<u8>> {
+  live = move.old_cluster.replicas().filter(replica => not dead.has(replica.name))
+  Set.of(live.flat_map(replica => storage[replica.name].keys()))
+}
+
+fn begin_handover(edit coordinator: Coordinator, move: Move, _dead: [Text], key: [u8]) -> Step {
+  coordinator.hand_over(move, key, :quorum)
+}
+
 fn cluster_of(names: Str) -> Cluster {
   Cluster(names.words().map(name => Replica { name, zone: "east" }))
 }
@@ -148,6 +157,7 @@ fn main() {
   write = coordinator.write(before, "color", Record(version: 2, value: "blue"), :quorum)
   _ = network.run(edit coordinator, write)
   network.down = "c"
+  dead: List<Text> = ["c"]
 
   // 1. From here on, requests are made on the move.
   after = cluster_of("a b d")
@@ -156,10 +166,10 @@ fn main() {
   _ = network.run(edit coordinator, during)
 
   // 2. Hand over the keys of most of the old replicas. A real program would pause before a retry.
-  var keys = Set.of(network.replicas["a"].keys() + network.replicas["b"].keys())
+  var keys = keys_to_hand_over(move, dead, network.replicas)
   while not keys.is_empty() {
     for key in keys.keys() {
-      handover = coordinator.hand_over(move, key, :quorum)
+      handover = begin_handover(edit coordinator, move, dead, key)
       if network.run(edit coordinator, handover).is_success() { keys.swap_remove(key) }
     }
   }
