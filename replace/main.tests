@@ -1,5 +1,7 @@
+import random
 import system { FakeLog, FakeStdout }
 import ../tests/helpers { Bench, move_of }
+import ../tests/model { Kind, Plan, some_of }
 
 const readme: [u8] = embed "../README.md"
 const source: [u8] = embed "main.stet"
@@ -64,4 +66,80 @@ test "a zone that has lost its majority still hands over what its live replica h
   expect not bench.hand_over_keys(move, dead: ["b1"], slow: ["b2"])
   expect bench.hand_over_keys(move, dead: ["b1"])
   expect bench.held_by("b3") == version(2)
+}
+
+const names: List<Text> = ["a1", "a2", "a3", "a4", "b1", "b2", "b3", "c1"]
+
+const levels: List<quorum.Level> = [
+  :one,
+  :at_least(2),
+  :quorum,
+  :all,
+  :local_one("a"),
+  :local_quorum("b"),
+  :each_quorum,
+]
+
+// A drawn move, during which a key is written at any level, and any replica may be slow or die. No
+// hint is ever delivered.
+type Trial {
+  rng: random.Rng,
+  plan: Plan,
+  bench: Bench,
+  dead: List<Text> = [],
+  version: Int = 0,
+  // The version of each successful write, and the replicas that confirmed it.
+  written: List<(Int, List<Text>)> = [],
+}
+
+fn Trial.new(seed: Int) -> Trial {
+  var rng = random.new(seed)
+  before = some_of(edit rng, names, always: [names[rng.below(names.size)]])
+  after = some_of(edit rng, names, always: [names[rng.below(names.size)]])
+  Trial { rng, plan: Plan { before, after, kind: :on_old }, bench: Bench(names.join(" ")) }
+}
+
+fn Trial.draw(edit self, chance: F64) -> List<Text> { names.filter(_ => @rng.chance(chance)) }
+
+fn Trial.live(self, among: [Text]) -> List<Text> { among.filter(name => not @dead.has(name)) }
+
+fn Trial.let_time_pass(edit self) {
+  level = levels[@rng.below(levels.size)]
+  if @plan.accepts(level) and @rng.chance(0.7) {
+    @version += 1
+    write = @plan.begin(edit @bench.coordinator, "k", version(@version), level)
+    slow = @draw(0.4)
+    outcome = @bench.run(write, @dead + slow)
+    if outcome.is_success() { @written.push((@version, outcome.confirmed)) }
+  }
+
+  @dead.extend(@draw(0.1))
+}
+
+// Step 2, which has to succeed once no live replica is slow.
+fn Trial.hand_over_keys(edit self) {
+  if @live(@plan.before).is_empty() or @live(@plan.after).is_empty() { return }
+  move = move_of(@plan.before.join(" "), @plan.after.join(" "))
+  slow = @draw(0.3)
+  expect @bench.hand_over_keys(move, @dead, slow) or @bench.hand_over_keys(move, @dead)
+}
+
+test "any move ends, and keeps each successful write that a live replica confirmed" (seed: Int) {
+  for round in 0..20 {
+    var trial = Trial(seed +% round)
+    trial.let_time_pass()
+    trial.plan.kind = :on_move
+    trial.let_time_pass()
+    is_abandoned = trial.rng.chance(0.3)
+    if not is_abandoned { trial.hand_over_keys() }
+    trial.let_time_pass()
+
+    // It ends on the other cluster if this one has no live replica.
+    (before, after) = (trial.live(trial.plan.before), trial.live(trial.plan.after))
+    kept = if after.is_empty() or (is_abandoned and not before.is_empty()) { before } else { after }
+    for (number, confirmed) in trial.written {
+      if trial.live(confirmed).is_empty() { continue }
+      expect kept.any(name => (trial.bench.held_by(name)?.version() else 0) >= number)
+    }
+  }
 }
