@@ -16,6 +16,7 @@ They hold on a cluster, on a move, for handovers and for lean reads.
 7. Every request gets exactly one outcome, and only fails if too many replicas are absent. For a handover, one joiner is too many.
 8. What an earlier release saved or sent is still read as it was meant, and it can read what this one sends.
 9. Where the replicas that a lean read picked agree, and answer in time, it costs one message to each of them, and no more.
+10. If I follow README.md's procedure for a move, it ends once the live replicas answer, and loses no successful write that a live replica confirmed.
 
 ## Other rules
 - A level that needs nobody, or more replicas than the cluster or a zone has, is refused before anything is sent.

@@ -103,15 +103,21 @@ Don't just change a cluster's list, or a quorum read can miss a quorum write. Go
 
 Replicas get no new kind of message, so they can run an earlier release.
 
-1. **Switch every coordinator to the move,** and let the requests on the old cluster finish. Those are the ones that `unfinished()` listed as you switched. If a replica is dead, list it last in the old cluster, or answer for it with `:failed`, so that reads don't wait for its record.
-2. **Hand over every key,** and retry each failure until it succeeds.
-   - **Get the keys from the old replicas' storage,** once step 1 is done everywhere, and include the deleted ones. One replica's list isn't enough, since it may have missed a write. Combine those of enough replicas to meet the handover's level in the old cluster, such as two of three for `:quorum`. A `MemoryReplica` has `keys()`.
-   - **Use `:quorum`** if you write and read at `:quorum` or `:each_quorum`, and `:each_quorum` if you rely on `:local_quorum`. In general the level has to overlap your writes' in the old cluster, and your reads' in the new (see below). For writes at `:one` only `:all` does, which a dead replica rules out, so deliver the others' hints first, and expect to lose a write that only it has.
-3. **Switch every coordinator to the new cluster.** Once the requests on the move have finished, turn off the replicas that left, and call `hints.drop(name)` for each on every coordinator. Delete their saved hints too. That drops the hints for all keys, so wait if the replica is still in another of your clusters. Finish this step before you begin another move.
+If you follow these steps, a move ends once its live replicas answer, and loses no successful write that a live replica confirmed, whatever levels you use. A replica is *dead* only if it will never answer to its name again, so make sure of that first. One that's just slow or down for a while is *live*, and the move waits for it.
 
-**You can abandon a move until the first coordinator switches to the new cluster.** Switch back to the old one, let the requests on the move finish, and drop the joiners' hints. If you try again later, hand over every key again. Once a request has been made on the new cluster, the old one may lack a write, and the only way back is another move.
+1. **Switch every coordinator to the move,** and let the requests on the old cluster finish. Those are the ones that `unfinished()` listed as you switched. Keep the dead replicas in this move's old cluster, but list them last, or answer for them with `:failed`, so that reads don't wait for their records. A request whose level needs one of them goes on failing until step 3.
+2. **Hand over every key at `:all`, among just the live replicas.**
+   - **Get the keys from the storage of every live replica** of both clusters, once step 1 is done everywhere. Include the deleted ones, and leave out any that belong to your other clusters. A `MemoryReplica` has `keys()`.
+   - **Make a second move, with the dead replicas taken out of both clusters,** and call `hand_over(live_move, key, :all)`. Use that move for nothing else, since its quorums are too small. A lower level can miss a write that one live replica holds.
+   - **Retry each failure until it succeeds.** If another replica dies, take that one out too. If that leaves either cluster with no live replica, there's nothing to hand over, so switch every coordinator to the other one.
+3. **Switch every coordinator to the new cluster,** and let the requests on the move finish. If any replica has died since step 1 began, then do step 2 once more, since it may have been its cluster's only holder of a write that was made on the move.
+4. **Turn off the replicas that left,** and call `hints.drop(name)` for each on every coordinator. Delete their saved hints too. That drops the hints for all keys, so wait if the replica is still in another of your clusters. Finish this step before you begin another move.
 
-**A wiped replica has to come back as a joiner, under a new name.** It must never answer to its old one, or it would count toward levels without the writes that it had confirmed. If a joiner is wiped, abandon the move and begin another with its new name.
+**What can be lost** is a write that only dead replicas confirmed, even if it's a deletion, in which case the older value comes back. That can happen once the dead ones are enough to meet the write's level: any one of them for `:one`, or a majority of the zone for `:local_quorum`. Delivering the live replicas' hints before step 2 may save it. A write that failed may be kept or lost.
+
+**You can abandon a move until the first coordinator switches to the new cluster.** Do step 3, but switch back to the old cluster, and then drop the joiners' hints. If you try again later, hand over every key again. Once a request has been made on the new cluster, the old one may lack a write, and the only way back is another move.
+
+**A replica that was wiped, or taken for dead, has to come back as a joiner, under a new name.** It must never answer to its old one, or it would count toward levels without the writes that it had confirmed or that were handed over. If a joiner is wiped, abandon the move and begin another with its new name.
 
 This replaces c, which is dead, with d. To try it, use `stet run replace/main.stet`.
 
@@ -134,13 +140,19 @@ fn Network.run(edit self, edit coordinator: Coordinator, take first: Step) -> Ou
   outcome else panic("a request has an outcome once all of its messages are answered")
 }
 
-fn keys_to_hand_over(move: Move, dead: [Text], storage: Map<Text, MemoryReplica>) -> Set<List<u8>> {
-  live = move.old_cluster.replicas().filter(replica => not dead.has(replica.name))
-  Set.of(live.flat_map(replica => storage[replica.name].keys()))
+fn survivors(replicas: [Replica], dead: [Text]) -> List<Replica> {
+  replicas.filter(replica => not dead.has(replica.name))
 }
 
-fn begin_handover(edit coordinator: Coordinator, move: Move, _dead: [Text], key: [u8]) -> Step {
-  coordinator.hand_over(move, key, :quorum)
+fn keys_to_hand_over(move: Move, dead: [Text], storage: Map<Text, MemoryReplica>) -> Set<List<u8>> {
+  Set.of(survivors(move.replicas(), dead).flat_map(replica => storage[replica.name].keys()))
+}
+
+// This needs every live replica, since any might be alone in holding a write, and no dead one.
+fn begin_handover(edit coordinator: Coordinator, move: Move, dead: [Text], key: [u8]) -> Step {
+  live_old = Cluster(survivors(move.old_cluster.replicas(), dead))
+  live_new = Cluster(survivors(move.new_cluster.replicas(), dead))
+  coordinator.hand_over(Move(live_old, live_new), key, :all)
 }
 
 fn cluster_of(names: Str) -> Cluster {
@@ -165,7 +177,7 @@ fn main() {
   during = coordinator.write_on_move(move, "shape", Record(version: 1, value: "round"), :quorum)
   _ = network.run(edit coordinator, during)
 
-  // 2. Hand over the keys of most of the old replicas. A real program would pause before a retry.
+  // 2. Hand over the keys of every live replica. A real program would pause before a retry.
   var keys = keys_to_hand_over(move, dead, network.replicas)
   while not keys.is_empty() {
     for key in keys.keys() {
@@ -175,6 +187,7 @@ fn main() {
   }
 
   // 3. From here on, requests are made on the new cluster.
+  // 4. c has left.
   coordinator.hints.drop("c")
 
   // The write is safe, even without a, the last of the two that had confirmed it.
@@ -226,9 +239,10 @@ All of this holds on a cluster and on a move. Handovers and lean reads count as 
 - The coordinator only makes a hint from a write's own key and record, for a replica that timed out or answered without that record, and lists it in the step. `hints.all()` gives just the hints that are kept.
 - A delivery sends a replica's hints as they're kept, each once, up to its limit. Delivering them all to a `MemoryReplica` gives it each hint's record, or a newer one, and leaves it no hints.
 
-**Where the proofs stop.** They take it that replies are truthful, that a replica never loses what it has confirmed, that each coordinator has its own session, and that you call `time_out` when a timer fires. They don't cover your network, your storage or the saving of hints. So a quorum read can miss a quorum write if a wiped replica answers to its old name, or you change a cluster without a move. Nor do they cover a move's three steps: it's up to you to switch every coordinator, and to find every key. Two values with one version are told apart by 128 bits of SHA-256.
+**Where the proofs stop.** They take it that replies are truthful, that a replica never loses what it has confirmed, that each coordinator has its own session, and that you call `time_out` when a timer fires. They don't cover your network, your storage or the saving of hints. So a quorum read can miss a quorum write if a wiped replica answers to its old name, or you change a cluster without a move. Nor do they cover a move's steps: it's up to you to switch every coordinator, to find every key, and to know which replicas are dead. Two values with one version are told apart by 128 bits of SHA-256.
 
 ## What's only tested
+- That the procedure for a move ends and keeps what it promises, on drawn moves with any levels and any deaths.
 - That an outcome comes as soon as it can, and that a read doesn't fail while it could still succeed. A failure can come late if replicas report newer records and then drop out (see NOTES.md and REVIEWS.md).
 - Which shortfalls and replicas a failure lists, and each shortfall's side and place in the list.
 - That a read waits to fetch a newer record, where the other replicas could meet its level with an older one.

@@ -17,13 +17,19 @@ fn Network.run(edit self, edit coordinator: Coordinator, take first: Step) -> Ou
   outcome else panic("a request has an outcome once all of its messages are answered")
 }
 
-fn keys_to_hand_over(move: Move, dead: [Text], storage: Map<Text, MemoryReplica>) -> Set<List<u8>> {
-  live = move.old_cluster.replicas().filter(replica => not dead.has(replica.name))
-  Set.of(live.flat_map(replica => storage[replica.name].keys()))
+fn survivors(replicas: [Replica], dead: [Text]) -> List<Replica> {
+  replicas.filter(replica => not dead.has(replica.name))
 }
 
-fn begin_handover(edit coordinator: Coordinator, move: Move, _dead: [Text], key: [u8]) -> Step {
-  coordinator.hand_over(move, key, :quorum)
+fn keys_to_hand_over(move: Move, dead: [Text], storage: Map<Text, MemoryReplica>) -> Set<List<u8>> {
+  Set.of(survivors(move.replicas(), dead).flat_map(replica => storage[replica.name].keys()))
+}
+
+// This needs every live replica, since any might be alone in holding a write, and no dead one.
+fn begin_handover(edit coordinator: Coordinator, move: Move, dead: [Text], key: [u8]) -> Step {
+  live_old = Cluster(survivors(move.old_cluster.replicas(), dead))
+  live_new = Cluster(survivors(move.new_cluster.replicas(), dead))
+  coordinator.hand_over(Move(live_old, live_new), key, :all)
 }
 
 fn cluster_of(names: Str) -> Cluster {
@@ -48,7 +54,7 @@ fn main() {
   during = coordinator.write_on_move(move, "shape", Record(version: 1, value: "round"), :quorum)
   _ = network.run(edit coordinator, during)
 
-  // 2. Hand over the keys of most of the old replicas. A real program would pause before a retry.
+  // 2. Hand over the keys of every live replica. A real program would pause before a retry.
   var keys = keys_to_hand_over(move, dead, network.replicas)
   while not keys.is_empty() {
     for key in keys.keys() {
@@ -58,6 +64,7 @@ fn main() {
   }
 
   // 3. From here on, requests are made on the new cluster.
+  // 4. c has left.
   coordinator.hints.drop("c")
 
   // The write is safe, even without a, the last of the two that had confirmed it.

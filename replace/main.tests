@@ -113,7 +113,8 @@ fn Trial.let_time_pass(edit self) {
     if outcome.is_success() { @written.push((@version, outcome.confirmed)) }
   }
 
-  @dead.extend(@draw(0.1))
+  stricken = @draw(0.1)
+  @dead.extend(@live(stricken))
 }
 
 // Step 2, which has to succeed once no live replica is slow.
@@ -129,10 +130,12 @@ test "any move ends, and keeps each successful write that a live replica confirm
     var trial = Trial(seed +% round)
     trial.let_time_pass()
     trial.plan.kind = :on_move
+    dead_at_start = trial.dead.size
     trial.let_time_pass()
     is_abandoned = trial.rng.chance(0.3)
     if not is_abandoned { trial.hand_over_keys() }
     trial.let_time_pass()
+    if trial.dead.size > dead_at_start { trial.hand_over_keys() }
 
     // It ends on the other cluster if this one has no live replica.
     (before, after) = (trial.live(trial.plan.before), trial.live(trial.plan.after))
