@@ -155,6 +155,13 @@ fn begin_handover(edit coordinator: Coordinator, move: Move, dead: [Text], key: 
   coordinator.hand_over(Move(live_old, live_new), key, :all)
 }
 
+// `in_use` has the cluster that the move ended on, and then any others of yours.
+fn retire(edit coordinator: Coordinator, move: Move, in_use: [Cluster]) {
+  for replica in move.replicas() {
+    if not in_use[0].replicas().has(replica) { coordinator.hints.drop(replica.name) }
+  }
+}
+
 fn cluster_of(names: Str) -> Cluster {
   Cluster(names.words().map(name => Replica { name, zone: "east" }))
 }
@@ -188,7 +195,7 @@ fn main() {
 
   // 3. From here on, requests are made on the new cluster.
   // 4. c has left.
-  coordinator.hints.drop("c")
+  retire(edit coordinator, move, in_use: [after])
 
   // The write is safe, even without a, the last of the two that had confirmed it.
   network.down = "a"

@@ -68,6 +68,21 @@ test "a zone that has lost its majority still hands over what its live replica h
   expect bench.held_by("b3") == version(2)
 }
 
+test "abandoning a move keeps the deletion that a joiner missed in another cluster" {
+  var bench = Bench("a4 a5 a6")
+  bench.plant("a4 a5 a6", version(1))
+  expect bench.run(bench.write(Record.deletion(2), :quorum), silent: ["a4"]).is_success()
+
+  move = move_of("a1 a2 a3", "a1 a2 a4")
+  retire(edit bench.coordinator, move, in_use: [move.old_cluster, bench.cluster])
+  expect bench.coordinator.hints.get("a4", "k") == Record.deletion(2)
+
+  bench.in_flight.clear()
+  bench.send_hints("a4")
+  _ = bench.deliver("a4")
+  expect bench.run(bench.lean_read(:one), silent: []).verdict == :read(Record.deletion(2))
+}
+
 const names: List<Text> = ["a1", "a2", "a3", "a4", "b1", "b2", "b3", "c1"]
 
 const levels: List<quorum.Level> = [
