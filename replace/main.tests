@@ -83,6 +83,18 @@ test "abandoning a move keeps the deletion that a joiner missed in another clust
   expect bench.run(bench.lean_read(:one), silent: []).verdict == :read(Record.deletion(2))
 }
 
+test "however a move ends, a replica keeps its hints just if some cluster still has it" {
+  var bench = Bench("a1 a2 a3 a4")
+  _ = bench.time_out(bench.write(version(1), :one).request)
+
+  kept = each("a1 a2", "a2 a3")
+  other = ["a1", "a2", "a3"].filter(_ => each(false, true)).join(" ") + " a4"
+  move = Move(cluster_of("a1 a2"), cluster_of("a2 a3"))
+  retire(edit bench.coordinator, move, in_use: [cluster_of(kept), cluster_of(other)])
+  expect Set.of(bench.coordinator.hints.replicas())
+    == Set.of("{kept} {other}".words().map(name => copy name))
+}
+
 const names: List<Text> = ["a1", "a2", "a3", "a4", "b1", "b2", "b3", "c1"]
 
 const levels: List<quorum.Level> = [
