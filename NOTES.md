@@ -12,7 +12,7 @@ They hold on a cluster, on a move, for handovers and for lean reads.
 3. A read only gives me a value once enough replicas hold it, or a newer one.
 4. A quorum read never gives me something older than a quorum write or read that succeeded before it began. That holds if they're on one cluster, or if one is on a move and the other is on that move or either of its clusters. It also holds from the old cluster to the new, if a quorum handover of the key began and succeeded between them.
 5. No repair, hint or late write replaces a newer version.
-6. From when a write gives up on a replica, it's kept until that replica has it, or has a newer one, or I drop it.
+6. From when a write gives up on a replica, it's kept until that replica has it, or has a newer one, or I drop it. Ending or abandoning a move never has me drop the hints of a replica that's still in use.
 7. Every request gets exactly one outcome, and only fails if too many replicas are absent. For a handover, one joiner is too many.
 8. What an earlier release saved or sent is still read as it was meant, and it can read what this one sends.
 9. Where the replicas that a lean read picked agree, and answer in time, it costs one message to each of them, and no more.

@@ -74,7 +74,7 @@ demo/main.stet is a longer one, with two zones and a read repair.
 
 - **A write** goes to every replica. Keys and values are bytes. You choose the version, such as a timestamp, and the greatest wins. To delete, write `Record.deletion(version)`. A write that fails isn't undone, and may still be read later.
 - **A read** asks the replicas in its level's zones: the first for its record, and the rest for fingerprints. So list the nearest first, unless it's down: a first replica that's silent costs the read a timeout. Each request takes its own cluster, so different keys can live on different replicas. A lean read asks fewer (see below).
-- **Hints** are kept in memory, one for each replica and key, and have no limit. Watch `hints.count(name)`, and call `hints.drop(name)` if a replica is gone for good. A write makes its hints when it gives up on a replica, so before you stop a coordinator, call `time_out` on each of `unfinished()` and save theirs.
+- **Hints** are kept in memory, one for each replica and key, and have no limit. Watch `hints.count(name)`, and call `hints.drop(name)` if a replica is gone for good from all of your clusters. A write makes its hints when it gives up on a replica, so before you stop a coordinator, call `time_out` on each of `unfinished()` and save theirs.
 - **A replica with its own storage** calls `Response.to(message.ask, held)`, stores `save` durably if there is one, and then sends `message.reply(answer)`. It has to keep deletions, and to do those steps for one key at a time.
 - `Message`, `Reply`, `Hint`, `Record` and `Fingerprint` work with `bytes.encode` and `bytes.try_decode`. Their bytes stay the same from one release to the next: saved/ records their types, and tests/layout.tests has samples. They have no checksum, so add your own. A damaged record can pass for a newer one, and reads would then copy it to the other replicas.
 
@@ -111,11 +111,11 @@ If you follow these steps, a move ends once its live replicas answer, and loses 
    - **Make a second move, with the dead replicas taken out of both clusters,** and call `hand_over(live_move, key, :all)`. Use that move for nothing else, since its quorums are too small. A lower level can miss a write that one live replica holds.
    - **Retry each failure until it succeeds.** If another replica dies, take that one out too. If that leaves either cluster with no live replica, there's nothing to hand over, so switch every coordinator to the other one.
 3. **Switch every coordinator to the new cluster,** and let the requests on the move finish. If any replica has died since step 1 began, then do step 2 once more, since it may have been its cluster's only holder of a write that was made on the move.
-4. **Turn off the replicas that left,** and call `hints.drop(name)` for each on every coordinator. Delete their saved hints too. That drops the hints for all keys, so wait if the replica is still in another of your clusters. Finish this step before you begin another move.
+4. **Retire each replica that left, unless it's in another of your clusters or moves.** Turn it off, call `hints.drop(name)` on every coordinator, and delete its saved hints. If it's still in use, keep its hints and go on delivering them, since `drop` forgets those for all keys. The ones from this move do it no harm. Finish this step before you begin another move.
 
 **What can be lost** is a write that only dead replicas confirmed, even if it's a deletion, in which case the older value comes back. That can happen once the dead ones are enough to meet the write's level: any one of them for `:one`, or a majority of the zone for `:local_quorum`. Delivering the live replicas' hints before step 2 may save it. A write that failed may be kept or lost.
 
-**You can abandon a move until the first coordinator switches to the new cluster.** Do step 3, but switch back to the old cluster, and then drop the joiners' hints. If you try again later, hand over every key again. Once a request has been made on the new cluster, the old one may lack a write, and the only way back is another move.
+**You can abandon a move until the first coordinator switches to the new cluster.** Do step 3, but switch back to the old cluster, and then do step 4 for the joiners. So a joiner that's in another of your clusters or moves keeps all of its hints. If you try again later, hand over every key again. Once a request has been made on the new cluster, the old one may lack a write, and the only way back is another move.
 
 **A replica that was wiped, or taken for dead, has to come back as a joiner, under a new name.** It must never answer to its old one, or it would count toward levels without the writes that it had confirmed or that were handed over. If a joiner is wiped, abandon the move and begin another with its new name.
 
@@ -155,10 +155,11 @@ fn begin_handover(edit coordinator: Coordinator, move: Move, dead: [Text], key: 
   coordinator.hand_over(Move(live_old, live_new), key, :all)
 }
 
-// `in_use` has the cluster that the move ended on, and then any others of yours.
+// A replica's hints are for all of its clusters, so `in_use` has to list every one that you use.
 fn retire(edit coordinator: Coordinator, move: Move, in_use: [Cluster]) {
+  serving = in_use.flat_map(cluster => cluster.replicas().map(replica => replica.name))
   for replica in move.replicas() {
-    if not in_use[0].replicas().has(replica) { coordinator.hints.drop(replica.name) }
+    if not serving.has(replica.name) { coordinator.hints.drop(replica.name) }
   }
 }
 

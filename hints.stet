@@ -53,7 +53,7 @@ pub fn Hints.add(edit self, hint: Hint) {
   }
 }
 
-// Forgets a replica's hints, as when it has left for good.
+// Forgets a replica's hints for every key, so it's only for one that has left all of its clusters.
 pub fn Hints.drop(edit self, replica: Str) {
   claim every other: Text {
     every key: List<u8> {

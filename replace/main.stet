@@ -32,10 +32,11 @@ fn begin_handover(edit coordinator: Coordinator, move: Move, dead: [Text], key: 
   coordinator.hand_over(Move(live_old, live_new), key, :all)
 }
 
-// `in_use` has the cluster that the move ended on, and then any others of yours.
+// A replica's hints are for all of its clusters, so `in_use` has to list every one that you use.
 fn retire(edit coordinator: Coordinator, move: Move, in_use: [Cluster]) {
+  serving = in_use.flat_map(cluster => cluster.replicas().map(replica => replica.name))
   for replica in move.replicas() {
-    if not in_use[0].replicas().has(replica) { coordinator.hints.drop(replica.name) }
+    if not serving.has(replica.name) { coordinator.hints.drop(replica.name) }
   }
 }
 
