@@ -223,6 +223,7 @@ All of this holds on a cluster and on a move. Handovers and lean reads count as 
   - `:local_quorum` with itself in one zone, or with `:each_quorum`
   - `:at_least` counts that add up to more than the cluster
 - In particular, a quorum read is never older than an earlier quorum write or read, if one is on a move and the other is on that move or either of its clusters. Nor is one on the new cluster older than one on the old, if a quorum handover of the key began and succeeded between them.
+- Once a handover at `:all` succeeds, every replica of its move holds each write of that key that any one of them had confirmed before it began, or a newer record. That's so whatever the write's level was.
 
 **Failing and finishing**
 - A level is refused just when it asks for nobody, overall or in a zone that it names, or for more replicas than there are, in either cluster if it's on a move. A refusal changes nothing.

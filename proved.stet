@@ -1,7 +1,7 @@
 // Laws that span several calls, above all that a read never goes back in time. This file is only
 // here for its proofs, and the package's users can't import it.
 import bytes
-import ./clusters { Cluster }
+import ./clusters { Cluster, Replica }
 import ./hints { Hint }
 import ./levels { Level }
 import ./messages { Message, Reply }
@@ -152,6 +152,32 @@ pub proof fn handover_carries_read(
   quorums_on_a_move_overlap(later, handover, move)
   read_sees_earlier_read(earlier, first, handover, carried)
   read_sees_earlier_read(handover, carried, later, second)
+}
+
+// A handover at :all brings every replica of its move up to an earlier write that any one of them
+// confirmed, whatever that write's level and cluster were.
+pub proof fn handover_at_all_keeps_write(
+  move: Move,
+  write: Request,
+  record: Record,
+  holder: Replica,
+  handover: Request,
+  carried: Outcome,
+) {
+  require move.replicas().has(holder)
+  require write.saw_at_least(write.heard, holder.name, record.fingerprint)
+  require handover.ballot.scope == :handover(move) and handover.ballot.level is :all
+  require is_sound_read(carried, handover, handover.heard)
+  require heard_nothing_older(handover, write)
+  claim carried.verdict is :read(found) and not is_older(found?.fingerprint, record.fingerprint)
+  claim every replica in move.replicas() {
+    handover.saw_at_least(handover.heard, replica.name, record.fingerprint)
+  }
+
+  prove every replica in move.old_cluster.replicas() { carried.confirmed.has(replica.name) }
+  prove every replica in move.new_cluster.replicas() { carried.confirmed.has(replica.name) }
+  prove every replica in move.replicas() { carried.confirmed.has(replica.name) }
+  prove carried.confirmed.has(holder.name)
 }
 
 // A handover only succeeds once each joiner has said that it holds the result, or a newer record.
