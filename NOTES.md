@@ -1,6 +1,7 @@
 # Notes
 
 ## Open questions
+- **Should the ticket's case 7 fail at a3's fingerprint, or at a3's failure?** It's a read at `:all` of four, where a2 reports version 2 and fails, and then a3 reports version 3 and fails. The case says at a3's failure. But a2 and a3 can't confirm one record once a3 has reported, so the ticket's rule (11 below) says at the fingerprint, as case 4 does. I kept the rule. The read fails one step sooner than the case says, with the same outcome, and still asks a3 for its record.
 - **May a lean read turn to a replica that it didn't pick?** The ticket doesn't say what happens when a picked one drops out. It does turn to others, or else one dead replica would fail a quorum read of three, against rule 7. A replica that's merely slow counts as dropping out once the timer fires, so the read can then cost more messages than rule 9's, though the replica would have agreed.
 - **How many others should it ask after a timeout?** Just as many as it needs. So each silent replica can cost a timeout of its own: eight in a row at `:one`, if only the last of nine is up. Asking all the rest at once would cut that short, but add load just when replicas are slow.
 
@@ -17,6 +18,7 @@ They hold on a cluster, on a move, for handovers and for lean reads.
 8. What an earlier release saved or sent is still read as it was meant, and it can read what this one sends.
 9. Where the replicas that a lean read picked agree, and answer in time, it costs one message to each of them, and no more.
 10. If I follow README.md's procedure for a move, it ends once the live replicas answer, and loses no successful write that a live replica confirmed.
+11. A read fails as soon as one of its needs is out of reach for every record, and never while it could still succeed. It counts on no further answer from a replica that it has given up on.
 
 ## Other rules
 - A level that needs nobody, or more replicas than the cluster or a zone has, is refused before anything is sent.

@@ -222,6 +222,33 @@ test "spares that couldn't help aren't asked, but count as available" {
   expect step.messages.is_empty() and step.is_finished
 }
 
+test "a lean read doesn't wait for a record that it couldn't repair a late replica with" {
+  var bench = holding([1, 2, 0])
+  request = bench.lean_read(:quorum).request
+  bench.stays_quiet("a2")
+  expect asks(bench.time_out(request)) == [("a2", :send_record), ("a3", :send_fingerprint)]
+  bench.stays_quiet("a1")
+  shortfall = Shortfall { need: Need { zone: none, count: 2 }, available: 1 }
+  expect bench.refuse("a3").outcome == Outcome { verdict: :failed([shortfall]), confirmed: ["a1"] }
+}
+
+test "no other zone's spares are asked once a zone's lost replicas can't agree" {
+  var bench = Bench("a1 a2 a3 b1 b2 b3 c1 c2 c3")
+  bench.plant("a1 a2 a3 b3 c1 c2 c3", version(1))
+  bench.plant("b1", version(2))
+  bench.plant("b2", version(3))
+  request = bench.lean_read(:each_quorum).request
+  bench.stays_quiet("a1 a2 c1 c2")
+  expect asks(bench.deliver("b1")) == [("b1", :send_record)]
+  expect bench.refuse("b1") == Step { request }
+  expect asks(bench.deliver("b2")) == [("b2", :send_record)]
+  expect asks(bench.refuse("b2")) == [("b3", :send_fingerprint)]
+
+  shortfall = Shortfall { need: Need { zone: "b", count: 2 }, available: 1 }
+  outcome = Outcome { verdict: :failed([shortfall]), confirmed: ["a1", "a2", "c1", "c2"] }
+  expect bench.refuse("b3") == Step { request, outcome, is_finished: true }
+}
+
 test "a late answer still counts, and no spare is asked after the outcome" {
   var bench = holding([2, 2, 1, 1])
   request = bench.lean_read(:at_least(2)).request

@@ -147,6 +147,47 @@ test "a read doesn't fail while a replica that dropped out can still vouch for t
   expect bench.deliver("a3").outcome == found(version(1), ["a2", "a3"])
 }
 
+fn failed(available: Int, needed: Int, confirmed: List<Text>) -> Outcome {
+  shortfall = Shortfall { need: Need { zone: none, count: needed }, available }
+  Outcome { verdict: :failed([shortfall]), confirmed }
+}
+
+// Reads at :all. The read gets a1's record and a2's fingerprint, but a2 fails to send its record.
+fn Bench.read_until_a2_fails(edit self) {
+  _ = @read(:all)
+  for name in ["a1", "a2"] { expect @deliver(name).outcome is none }
+  expect @refuse("a2").outcome is none
+}
+
+test "a read fails without waiting for a record that can't help, but still fetches and repairs" {
+  var bench = holding([1, 2, 3])
+  bench.read_until_a2_fails()
+  step = bench.deliver("a3")
+  expect step.outcome == failed(available: 2, needed: 3, confirmed: ["a1"])
+  expect asks(step) == [("a3", :send_record)]
+  expect asks(bench.deliver("a3")) == [("a1", :store(version(3)))]
+  expect bench.deliver("a1") == Step { request: step.request, is_finished: true }
+}
+
+test "a read does wait for the record that a lost replica vouched for" {
+  var bench = holding([1, 2, 2])
+  bench.read_until_a2_fails()
+  expect asks(bench.deliver("a3")) == [("a3", :send_record)]
+  expect asks(bench.deliver("a3")) == [("a1", :store(version(2)))]
+  expect bench.deliver("a1").outcome == found(version(2), ["a1", "a2", "a3"])
+}
+
+// a3's fingerprint already shows that it and a2 can't confirm one record (see NOTES.md).
+test "a read doesn't wait for a silent replica once two others can't agree" {
+  var bench = Bench("a1 a2 a3 a4")
+  for number in 1..=3 { bench.plant("a{number}", version(number)) }
+  bench.read_until_a2_fails()
+  step = bench.deliver("a3")
+  expect step.outcome == failed(available: 3, needed: 4, confirmed: ["a1"])
+  expect asks(step) == [("a3", :send_record)]
+  expect bench.refuse("a3") == Step { request: step.request }
+}
+
 test "a replica that has lost the record that it reported isn't asked again" {
   var bench = holding([1, 2, 1])
   _ = bench.read(:quorum)
