@@ -30,7 +30,7 @@ They hold on a cluster, on a move, for handovers and for lean reads.
 - A read doesn't ask a second replica for the record before its timeout. So while the first is silent, every read of a stored key takes a whole timeout, even at `:one`.
 - If the only replica with the newest version drops out of a read, the read carries on as if it had never answered, provided that the rest can meet the level.
 - A repair that's missed leaves no hint. The next read that asks that replica tries again.
-- Once a read has given up on a replica, it sends it nothing more. What it had said still counts, as does a late answer, so the read doesn't fail while another replica may yet send the record that it reported.
+- Once a read has given up on a replica, it sends it nothing more. What it had said still counts, as does a late answer, so it counts toward a record that it reported while another replica may yet send that one.
 - A read or handover doesn't fail before it knows which need falls short, even if it can no longer succeed. Say that a replica vouched for version 3 and dropped out, and a joiner then reports version 5. If the joiner sends it, the old cluster may be short, and if not, the joiners are. So the handover only fails at that answer or its timeout.
 - Any reply that shows a replica to be up to date clears its hint for that key, even if the request has ended.
 - Deliveries go round a replica's hints, each carrying on from the last. A hint is sent in the round that's under way or the next, however many others are refused or arrive. Their order within a round isn't fixed.
@@ -50,7 +50,7 @@ They hold on a cluster, on a move, for handovers and for lean reads.
 - A lean read can be made on a cluster or a move, at any level, and is refused just when an ordinary read would be. There's no lean handover.
 - It goes through the cluster's or move's order, and picks each replica that counts toward a need which those already picked don't meet. On a move, the needs are both clusters'. It asks them in that order, the first for its record and the rest for fingerprints.
 - It fetches and repairs like any read, among the replicas that it hears from. The others in its level's zones are *spares*, and may stay stale.
-- Once the replicas that it has asked can't meet its level, it picks spares by the same rule, and asks them for fingerprints. It doesn't if the spares couldn't help, or once it has an outcome.
+- Once the replicas that it has asked can't meet its level, it picks spares by the same rule, and asks them for fingerprints. While it's waiting for a fingerprint or a record, it doesn't yet replace a replica that reported a newer record and dropped out. It asks none once it has an outcome.
 - If a need can only be met by a replica that reported a newer record and dropped out, it asks the remaining spares one at a time, in any of the level's zones, since one of them may have that record.
 - It doesn't ask a spare in place of a slow replica before its timeout.
 - A shortfall counts spares as available, since they could still have confirmed.

@@ -74,6 +74,7 @@ demo/main.stet is a longer one, with two zones and a read repair.
 
 - **A write** goes to every replica. Keys and values are bytes. You choose the version, such as a timestamp, and the greatest wins. To delete, write `Record.deletion(version)`. A write that fails isn't undone, and may still be read later.
 - **A read** asks the replicas in its level's zones: the first for its record, and the rest for fingerprints. So list the nearest first, unless it's down: a first replica that's silent costs the read a timeout. Each request takes its own cluster, so different keys can live on different replicas. A lean read asks fewer (see below).
+- **A read fails** as soon as some need can't be met by replicas that could all still confirm one and the same record, counting on no further answer from one that it has given up on. A shortfall's `available` is the most of that need's replicas that could still have confirmed any one record. It may wait while it can't yet tell which need falls short. Once it has failed it asks no new replica, but still fetches and repairs. That goes for lean reads, reads on a move and handovers too.
 - **Hints** are kept in memory, one for each replica and key, and have no limit. Watch `hints.count(name)`, and call `hints.drop(name)` if a replica is gone for good from all of your clusters. A write makes its hints when it gives up on a replica, so before you stop a coordinator, call `time_out` on each of `unfinished()` and save theirs.
 - **A replica with its own storage** calls `Response.to(message.ask, held)`, stores `save` durably if there is one, and then sends `message.reply(answer)`. It has to keep deletions, and to do those steps for one key at a time.
 - `Message`, `Reply`, `Hint`, `Record` and `Fingerprint` work with `bytes.encode` and `bytes.try_decode`. Their bytes stay the same from one release to the next: saved/ records their types, and tests/layout.tests has samples. They have no checksum, so add your own. A damaged record can pass for a newer one, and reads would then copy it to the other replicas.
@@ -252,8 +253,8 @@ All of this holds on a cluster and on a move. Handovers and lean reads count as 
 
 ## What's only tested
 - That the procedure for a move ends and keeps what it promises, on drawn moves with any levels and any deaths.
-- That an outcome comes as soon as it can, and that a read doesn't fail while it could still succeed. A failure can come late if replicas report newer records and then drop out (see NOTES.md and REVIEWS.md).
-- Which shortfalls and replicas a failure lists, and each shortfall's side and place in the list.
+- That an outcome comes as soon as it can, and that a read fails as soon as one need is out of reach for every record, and never while it could still succeed.
+- Which shortfalls and replicas a failure lists, and each shortfall's count, side and place in the list.
 - That a read waits to fetch a newer record, where the other replicas could meet its level with an older one.
 - Just which replicas a lean read picks, at first and when some drop out, and so that it picks no more than it needs. That's tested against a plain model.
 - That `hints.count` is exact, that a small delivery fills its limit, and that every hint gets its turn while others come, go and are refused.

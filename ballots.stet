@@ -120,16 +120,67 @@ pub fn Ballot.top_up(self, take votes: List<Bool>, candidates: [Bool]) -> List<B
   votes
 }
 
-pub fn Ballot.shortfalls(self, votes: [Bool]) -> List<Shortfall> {
+// The needs that aren't met by these votes, or by any one of the alternatives to them. Each has the
+// greatest of those counts.
+pub fn Ballot.shortfalls(self, votes: [Bool], alternatives: [List<Bool>] = []) -> List<Shortfall> {
   require votes.size == @replicas().size
-
-  var shortfalls = @needs.map(need => Shortfall { need, available: @count(need, votes) })
-  for quota in @quotas {
-    available = @count_side(quota, votes)
-    shortfalls.push(Shortfall { need: quota.need, available, side: quota.side })
+  proved require every other in alternatives { other.size == votes.size }
+  claim every more: List<Bool> {
+    if result.is_empty() and includes_all(more, votes, alternatives) { @is_met_by(@voters(more)) }
   }
 
-  shortfalls.filter(shortfall => shortfall.available < shortfall.need.count)
+  var shortfalls = List<Shortfall>()
+  spec choices = alternatives + [votes]
+  for done, need in @needs {
+    invariant if shortfalls.is_empty() {
+      every met in @needs[..done] {
+        any chosen in choices { met.is_met_by(@voters(chosen), @cluster) }
+      }
+    }
+
+    var available = @count(need, votes)
+    for other in alternatives {
+      invariant available < need.count
+        or any chosen in choices { need.is_met_by(@voters(chosen), @cluster) }
+
+      if available < need.count { available = max(available, @count(need, other)) }
+    }
+
+    if available < need.count { shortfalls.push(Shortfall { need, available }) }
+  }
+
+  spec needs_are_met = shortfalls.is_empty()
+  for done, quota in @quotas {
+    invariant if shortfalls.is_empty() {
+      needs_are_met and every met in @quotas[..done] {
+        any chosen in choices { met.is_met_by(@voters(chosen)) }
+      }
+    }
+
+    need = quota.need
+    var available = @count_side(quota, votes)
+    for other in alternatives {
+      invariant available < need.count or any chosen in choices { quota.is_met_by(@voters(chosen)) }
+
+      if available < need.count { available = max(available, @count_side(quota, other)) }
+    }
+
+    if available < need.count {
+      shortfalls.push(Shortfall { need, available, side: quota.side })
+    }
+  }
+
+  prove every more: List<Bool> {
+    if shortfalls.is_empty() and includes_all(more, votes, alternatives) {
+      @is_met_by(@voters(more))
+    }
+  } by {
+    prove every chosen in choices { @keeps_met(@voters(chosen), @voters(more)) } by {
+      more_keep_met(self, @voters(chosen), @voters(more))
+    }
+  }
+
+  shortfalls
 }
 
 // The names of the replicas whose votes are true.
@@ -235,6 +286,15 @@ fn add_first(edit votes: [Bool], count: Int, wanted: Int, is_eligible: pure fn(I
       total += 1
     }
   }
+}
+
+// Whether `more` has each vote that's true in `votes`, or in any of the alternatives.
+pub spec fn includes_all(more: [Bool], votes: [Bool], alternatives: [List<Bool>]) -> Bool {
+  includes(more, votes) and every other in alternatives { includes(more, other) }
+}
+
+spec fn includes(more: [Bool], votes: [Bool]) -> Bool {
+  more.size == votes.size and every at, vote in votes { more[at] or not vote }
 }
 
 // Whether the only votes that changed are candidates' that became true.

@@ -11,7 +11,7 @@ import ./requests { Outcome, Request, Step, Verdict }
 // A read waits for at most one answer from a replica at a time.
 type Status =
   | awaiting_fingerprint
-  | awaiting_record
+  | awaiting_record(Fingerprint?)  // It had shown this when it was asked, so won't send less.
   | awaiting_repair(Fingerprint)
   | idle
   | spare   // A lean read could use it, but hasn't asked it or heard from it.
@@ -50,7 +50,7 @@ pub type Read {
     }
   }
   claim every message in @sent { @is_done_with(message) }
-  claim @peers.any(peer => peer.status is :awaiting_record)
+  claim @peers.any(peer => peer.status is :awaiting_record(_))
     or @has_lost_one()
     or was_sent_a_record(@request, @request.heard)
   claim if @is_lean {
@@ -90,14 +90,14 @@ pub fn Read.start(take request: Request, is_lean: Bool) -> (Read, Step) {
         })
     }
 
-    invariant messages.is_empty() or peers.any(peer => peer.status is :awaiting_record)
+    invariant messages.is_empty() or peers.any(peer => peer.status is :awaiting_record(_))
 
     if not request.ballot.involves(at) {
       peers.push(Peer { status: :absent })
     } else if is_lean and not picked[at] {
       peers.push(Peer { status: :spare })
     } else if messages.is_empty() {
-      peers.push(Peer { status: :awaiting_record })
+      peers.push(Peer { status: :awaiting_record(none) })
       messages.push(request.message(at, :send_record))
     } else {
       peers.push(Peer { status: :awaiting_fingerprint })
@@ -106,7 +106,7 @@ pub fn Read.start(take request: Request, is_lean: Bool) -> (Read, Step) {
   }
 
   prove peers.any(peer => peer.is_awaited())
-  prove peers.any(peer => peer.status is :awaiting_record)
+  prove peers.any(peer => peer.status is :awaiting_record(_))
   step = Step { request: request.id, messages }
   (
     Read { request, is_lean, picked: proof_only(names), peers, sent: proof_only(step.messages) },
@@ -228,11 +228,40 @@ inline fn Read.conclude(edit self, has_newest: Bool) -> Outcome? {
 
   best = @best?.fingerprint
   confirmed = @peers.map(peer => peer.confirms(best))
-  may_get_newer =
-    @peers.any(peer => peer.status is :awaiting_fingerprint | :awaiting_record | :spare)
-  possible = @peers.map(peer => peer.could_confirm(best, may_get_newer))
+  present = @peers.map(peer => peer.status is not :absent)
+  alternatives = if @request.has_outcome { [] } else { @alternatives_to(present) }
   success: Verdict? = if has_newest { Verdict.read(@best) } else { none }
-  @request.conclude(confirmed, possible, success)
+  @request.conclude(confirmed, present, success, alternatives)
+}
+
+// The present replicas could all confirm a new enough record. If they're too few, absent ones can
+// only help by a record that they vouched for, which may rule out others. So this lists who could
+// confirm each such record, if the read has it or may yet be sent it. Of the latter, an absent
+// replica's newest is the only one worth trying, since it rules out the fewest.
+fn Read.alternatives_to(self, present: [Bool]) -> List<List<Bool>> {
+  proved require present.size == @peers.size
+  claim every votes in result { votes.size == @peers.size }
+  claim if @is_settled() and not @peers.any(peer => peer.is_awaited() or peer.status is :spare) {
+    every votes in result {
+      votes == @peers.map(peer => peer.confirms(@best?.fingerprint))
+    }
+  }
+
+  has_vouchers = @peers.any(peer => peer.status is :absent and peer.report is not none)
+  if not has_vouchers or @request.ballot.is_met(present) { return [] }
+
+  best = @best?.fingerprint
+  var records: List<Fingerprint?> = [best]
+  for lost in @peers {
+    if lost.status is :absent
+        and lost.report is some(report)
+        and is_older(best, report.newest)
+        and @peers.any(peer => peer.could_send(report.newest, best)) {
+      records.push_unique(report.newest)
+    }
+  }
+
+  records.map(record => @peers.map(peer => peer.could_confirm(record)))
 }
 
 // Asks the replica with the newest fingerprint for its record, unless a record is on its way.
@@ -245,7 +274,7 @@ fn Read.fetch(edit self) -> List<Message> {
     @peers.any(peer => peer.is_awaited())
   }
 
-  if @peers.any(peer => peer.status is :awaiting_record) { return [] }
+  if @peers.any(peer => peer.status is :awaiting_record(_)) { return [] }
 
   var source: Int? = none, newest = @best?.fingerprint
   for at, peer in @peers {
@@ -268,7 +297,7 @@ fn Read.fetch(edit self) -> List<Message> {
 
   at = source else return []
   prove is_newer_than_all_sent(@peers[at].report?.first, @request, @request.heard)
-  @peers[at].status = :awaiting_record
+  @peers[at].status = :awaiting_record(@peers[at].report?.newest)
   [@request.message(at, :send_record)]
 }
 
@@ -343,9 +372,8 @@ fn Read.needed_spares(self) -> List<Bool> {
   }
 
   best = @best?.fingerprint
-  may_get_newer = @peers.any(peer => peer.status is :awaiting_fingerprint | :awaiting_record)
-  hopeful =
-    @peers.map(peer => peer.status is not :spare and peer.could_confirm(best, may_get_newer))
+  may_get_newer = @peers.any(peer => peer.status is :awaiting_fingerprint | :awaiting_record(_))
+  hopeful = @peers.map(peer => peer.is_hopeful(best, may_get_newer))
   spares = @peers.map(peer => peer.status is :spare)
   var needed = @request.ballot.top_up(hopeful, spares)
   prove if @request.ballot.needs_more_than(hopeful) { @has_lost_a_pick() } by {
@@ -383,7 +411,7 @@ fn Peer.after(self, answer: Answer) -> Peer {
     :awaiting_fingerprint | :spare => :idle
     :awaiting_repair(sent) if not is_older(held, sent) => :idle
     // One that has lost the record that it reported would otherwise be asked for it forever.
-    :awaiting_record if answer is :record(_) => if is_older(held, report.first) {
+    :awaiting_record(_) if answer is :record(_) => if is_older(held, report.first) {
       :absent
     } else {
       :idle
@@ -412,10 +440,27 @@ fn Peer.confirms(self, best: Fingerprint?) -> Bool {
   @report is some(report) and not is_older(best, report.first) and not is_older(report.newest, best)
 }
 
-// What a replica said before it dropped out still counts. If it had reported a newer record than
-// `best`, it will confirm that one should another replica send it.
-fn Peer.could_confirm(self, best: Fingerprint?, may_get_newer: Bool) -> Bool {
-  @status is not :absent
+// Whether the replica confirms this record, or could by answering or being repaired. What one said
+// before it dropped out still counts.
+fn Peer.could_confirm(self, record: Fingerprint?) -> Bool {
+  if @status is :absent { @confirms(record) } else { not @is_ahead_of(record) }
+}
+
+// Whether the read may yet fetch this record from the replica. A write could bring it there at any
+// time, but a replica never goes back.
+fn Peer.could_send(self, record: Fingerprint?, best: Fingerprint?) -> Bool {
+  match @status {
+    :awaiting_fingerprint | :spare => true
+    :awaiting_record(shown) => not is_older(record, shown)
+    :idle => @is_ahead_of(best) and not is_older(record, @report?.newest)
+    :awaiting_repair(_) | :absent => false
+  }
+}
+
+// Whether a lean read has asked the replica, and needs no spare in its place yet. If it dropped out
+// with a newer record than `best`, it will confirm that one should another replica send it.
+fn Peer.is_hopeful(self, best: Fingerprint?, may_get_newer: Bool) -> Bool {
+  @status is not (:spare | :absent)
     or @confirms(best)
     or (may_get_newer and @report is some(report) and is_older(best, report.first))
 }
@@ -464,7 +509,7 @@ spec fn Read.has_asked(self, earlier: Read, messages: [Message]) -> Bool {
 spec fn Peer.standing(self) -> Standing {
   match @status {
     :awaiting_fingerprint => :owes_fingerprint
-    :awaiting_record => :owes_record
+    :awaiting_record(_) => :owes_record
     :awaiting_repair(sent) => :owes_repair(sent)
     :idle => :answered
     :spare => :unasked
@@ -690,7 +735,8 @@ spec fn Read.is_done_with(self, message: Message) -> Bool {
 spec fn Peer.is_done_with(self, ask: Ask, best: Fingerprint?) -> Bool {
   @status is :absent or match ask {
     :send_fingerprint => @status is not :spare
-    :send_record => @status is :awaiting_record or (@report is not none and not @is_ahead_of(best))
+    :send_record =>
+      @status is :awaiting_record(_) or (@report is not none and not @is_ahead_of(best))
     :store(record) => (@status is :awaiting_repair(sent) and not is_older(sent, record.fingerprint))
       or (@report is some(report) and not is_older(report.newest, record.fingerprint))
   }

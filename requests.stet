@@ -1,5 +1,5 @@
 // What reads and writes have in common: whom they ask, which replies are theirs, and how they end.
-import ./ballots { Ballot, Shortfall }
+import ./ballots { Ballot, Shortfall, includes_all }
 import ./hints { Hint }
 import ./levels { Level }
 import ./messages { Ask, Message, Reply, RequestId }
@@ -73,17 +73,20 @@ pub fn Request.hear(edit self, reply: Reply) -> Int? {
 
 // Returns the outcome, the first time that there is one. That's `success` once the confirmed
 // replicas meet the level, or a failure once even those that might still confirm would be too few.
+// Where they depend on a read's record, a need has to fall short in each of the `alternatives` too.
 pub fn Request.conclude(
   edit self,
   confirmed: [Bool],
   possible: [Bool],
   take success: Verdict?,
+  alternatives: [List<Bool>] = [],
 ) -> Outcome? {
   require confirmed.size == @size() and possible.size == @size()
+  proved require every other in alternatives { other.size == @size() }
   claim @continues(old self, [])
   claim @has_outcome == (old @has_outcome or result is not none)
   claim if old @has_outcome { result is none }
-  claim if success is not none and confirmed == possible { @has_outcome }
+  claim if success is not none and includes_all(confirmed, possible, alternatives) { @has_outcome }
   claim if success is not none and not @has_outcome { @ballot.needs_more_than(confirmed) }
   claim if result is some(outcome) { outcome.confirmed == @ballot.voters(confirmed) }
   claim if result is some(outcome) and outcome.is_success() {
@@ -100,7 +103,9 @@ pub fn Request.conclude(
   verdict = if success is some(earned) and @ballot.is_met(confirmed) {
     earned
   } else if not @ballot.is_met(possible) {
-    Verdict.failed(@ballot.shortfalls(possible))
+    shortfalls = @ballot.shortfalls(possible, alternatives)
+    if shortfalls.is_empty() { return none }
+    Verdict.failed(shortfalls)
   } else {
     return none
   }

@@ -177,6 +177,22 @@ test "a read does wait for the record that a lost replica vouched for" {
   expect bench.deliver("a1").outcome == found(version(2), ["a1", "a2", "a3"])
 }
 
+test "a replica is only expected to send a record that it hadn't moved past when it was asked" {
+  var bench = holding([1, 2, 2])
+  repeat = bench.read(:all).messages[2]
+  for name in ["a1", "a2", "a3"] { _ = bench.deliver(name) }
+  moved_on = repeat.reply(:fingerprint(version(3).fingerprint))
+  if each(true, false) {
+    expect bench.receive(moved_on).outcome is none
+    expect bench.refuse("a2").outcome == failed(available: 2, needed: 3, confirmed: ["a1"])
+  } else {
+    expect bench.refuse("a2").outcome is none
+    overtaken = bench.reply_of("a3")
+    for reply in [moved_on, overtaken] { expect bench.receive(reply).outcome is none }
+    expect bench.deliver("a1").outcome == found(version(2), ["a1", "a2", "a3"])
+  }
+}
+
 // a3's fingerprint already shows that it and a2 can't confirm one record (see NOTES.md).
 test "a read doesn't wait for a silent replica once two others can't agree" {
   var bench = Bench("a1 a2 a3 a4")
