@@ -1,0 +1,24 @@
+#!/bin/sh
+# Tries the package from a project that adds it as README.md says. Code in this folder can print
+# types that an importer can't, so no test in here can stand in for that.
+set -eu
+package=$PWD
+work=$(mktemp -d)
+trap 'rm -rf "$work"' EXIT
+
+as_importer() { sed 's|^import quorum|import you/quorum|' "$package/$1"; }
+
+stet run demo/main.stet > "$work/expected"
+cd "$work"
+stet new user tool empty
+cd user
+stet add "$package" you/quorum
+
+# Runs the program on standard input, and compares what it prints with what's expected.
+check_program() {
+  cat > src/main.stet
+  stet run src/main.stet > "$work/printed"
+  diff "$work/expected" "$work/printed"
+}
+
+as_importer demo/main.stet | check_program
