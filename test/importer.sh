@@ -22,3 +22,15 @@ check_program() {
 }
 
 as_importer demo/main.stet | check_program
+
+# Each example in README.md gives its output in the comments that end its lines.
+count=$(grep -c '^```stet$' "$package/README.md")
+for number in $(seq "$count"); do
+  awk -v wanted="$number" '/^```/ { on = /stet/ && ++seen == wanted; next } on' \
+    "$package/README.md" > "$work/example"
+  sed -n 's|.*)  // ||p' "$work/example" > "$work/expected"
+  check_program < "$work/example"
+done
+
+as_importer tests/printing.tests > src/printing.tests
+stet test src/printing.tests
