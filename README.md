@@ -77,6 +77,7 @@ demo/main.stet is a longer one, with two zones and a read repair.
 - **A read fails** as soon as some need can't be met by replicas that could all still confirm one and the same record, counting on no further answer from one that it has given up on. A shortfall's `available` is the most of that need's replicas that could still have confirmed any one record. It may wait while it can't yet tell which need falls short. Once it has failed it asks no new replica, but still fetches and repairs. That goes for lean reads, reads on a move and handovers too.
 - **Hints** are kept in memory, one for each replica and key, and have no limit. Watch `hints.count(name)`, and call `hints.drop(name)` if a replica is gone for good from all of your clusters. A write makes its hints when it gives up on a replica, so before you stop a coordinator, call `time_out` on each of `unfinished()` and save theirs.
 - **A replica with its own storage** calls `Response.to(message.ask, held)`, stores `save` durably if there is one, and then sends `message.reply(answer)`. It has to keep deletions, and to do those steps for one key at a time.
+- **You can print or log** a `Level`, `Need`, `Shortfall`, `Verdict` or `Outcome`. For example, `"{outcome}"` gives `read a value at version 7, confirmed by a1, a3`, or `failed (needed 2 replicas in zone b, but had 1), confirmed by a1, a2`. A value's bytes are never shown.
 - `Message`, `Reply`, `Hint`, `Record` and `Fingerprint` work with `bytes.encode` and `bytes.try_decode`. Their bytes stay the same from one release to the next: saved/ records their types, and tests/layout.tests has samples. They have no checksum, so add your own. A damaged record can pass for a newer one, and reads would then copy it to the other replicas.
 
 ## Lean reads
@@ -260,5 +261,6 @@ All of this holds on a cluster and on a move. Handovers and lean reads count as 
 - That `hints.count` is exact, that a small delivery fills its limit, and that every hint gets its turn while others come, go and are refused.
 - That no other levels overlap, by trying every split of some small clusters.
 - That a fingerprint holds its value's SHA-256, that the greater hash wins a tie, and that the encoded bytes haven't changed. Every build also checks the encoded types against saved/.
+- What's printed, and that the demo and this page's examples run in a project that imports the package (test/importer.sh).
 
-tests/network.tests checks every outcome against what the replicas really hold, while three coordinators overlap and restart on a network that loses, repeats and reorders messages. It also overlaps requests on a move with those on both of its clusters, and lean reads with all of them.
+tests/foresight.tests checks each step of a read against the ways that it could still end. tests/network.tests checks every outcome against what the replicas really hold, while three coordinators overlap and restart on a network that loses, repeats and reorders messages. It also overlaps requests on a move with those on both of its clusters, and lean reads with all of them.

@@ -6,9 +6,22 @@ import ./moves { Side }
 import ./quotas { Quota, count_members, for_both_clusters, for_handover }
 import ./scopes { Scope, everyone_is_enough }
 
-// A need that can't be met, and how many of its replicas had confirmed or still could have. On a
-// move, `side` says whose need it is.
+// A need that can't be met, and the most of its replicas that had confirmed any one record, or
+// still could have. On a move, `side` says whose need it is.
 pub data Shortfall { need: Need, available: Int, side: Side? = none }
+
+pub Shortfall is Shown {
+  fn text(self) -> Text {
+    source = match @side {
+      none => ""
+      :old_cluster => " from the old cluster"
+      :new_cluster => " from the new cluster"
+      :joiners => " from the joiners"
+    }
+
+    "needed {@need}{source}, but had {@available}"
+  }
+}
 
 pub type Ballot {
   pub readonly cluster: Cluster,

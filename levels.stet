@@ -11,8 +11,34 @@ pub type Level =
   | each_quorum                  // More than half of the replicas in every zone.
   | per_zone(List<(Text, Int)>)  // At least so many in each of these zones.
 
+// Other packages can't print a type that holds text unless it has a line like this.
+pub Level is Shown {
+  fn text(self) -> Text {
+    match self {
+      :one => "one"
+      :at_least(count) => "at_least({count})"
+      :quorum => "quorum"
+      :all => "all"
+      :local_one(zone) => "local_one({quoted(zone)})"
+      :local_quorum(zone) => "local_quorum({quoted(zone)})"
+      :each_quorum => "each_quorum"
+      :per_zone(counts) => "per_zone({counts})"
+    }
+  }
+}
+
+// Quotes and escapes a zone just as a list does.
+fn quoted(zone: Str) -> Text { "{[zone]}".trim_prefix("[").trim_suffix("]") }
+
 // A number of replicas from one zone, or from anywhere if the zone is none.
 pub data Need { zone: Text?, count: Int }
+
+pub Need is Shown {
+  fn text(self) -> Text {
+    replicas = @count.with_noun("replica", "replicas")
+    if @zone is some(zone) { "{replicas} in zone {zone}" } else { replicas }
+  }
+}
 
 pub type LevelError = needs_nobody | too_few_replicas(Need)
 

@@ -15,8 +15,32 @@ pub type Verdict =
   // These needs can't be met. A write that fails isn't undone, and may still be read later.
   | failed(List<Shortfall>)
 
+pub Verdict is Shown {
+  fn text(self) -> Text {
+    match self {
+      :written => "written"
+      :superseded(newer) => "superseded by {describe(newer)}"
+      :read(record) => "read {describe(record?.fingerprint)}"
+      :failed(shortfalls) => "failed ({shortfalls.map(shortfall => "{shortfall}").join("; ")})"
+    }
+  }
+}
+
+// This is for logs, so it leaves out even the hash, from which a short value could be guessed.
+fn describe(fingerprint: Fingerprint?) -> Text {
+  found = fingerprint else return "nothing"
+  "a {if found.is_deletion { "deletion" } else { "value" }} at version {found.version}"
+}
+
 // `confirmed` names the replicas that had confirmed by then, in the cluster's or move's order.
 pub data Outcome { verdict: Verdict, confirmed: List<Text> }
+
+pub Outcome is Shown {
+  fn text(self) -> Text {
+    names = if @confirmed.is_empty() { "no replica" } else { @confirmed.join(", ") }
+    "{@verdict}, confirmed by {names}"
+  }
+}
 
 pub fn Outcome.is_success(self) -> Bool { @verdict is not :failed(_) }
 

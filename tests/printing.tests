@@ -1,10 +1,14 @@
 // test/importer.sh also runs these in a project that imports the package.
 import quorum { Level, Need, Outcome, Record, Shortfall, Verdict }
+import system { FakeLog }
 
-fn in_zone_b() -> Shortfall { Shortfall { need: Need { zone: "b", count: 2 }, available: 1 } }
+fn in_zone_b() -> Shortfall {
+  Shortfall { need: Need { zone: "b", count: 2 }, available: 1 }
+}
 
 test "a level reads as it's written in code" {
-  expect "{Level.one} {Level.quorum} {Level.all} {Level.each_quorum}" == "one quorum all each_quorum"
+  expect "{Level.one} {Level.quorum} {Level.all} {Level.each_quorum}"
+    == "one quorum all each_quorum"
   expect "{Level.at_least(3)}" == "at_least(3)"
   expect "{Level.local_one("east")}" == `local_one("east")`
   expect "{Level.local_quorum("[\"é\"\n]")}" == `local_quorum("[\"é\"\n]")`
@@ -34,7 +38,13 @@ test "an outcome gives its verdict and its replicas" {
   expect "{found}" == "read a value at version 7, confirmed by a1, a3"
 
   failure = Outcome { verdict: :failed([in_zone_b()]), confirmed: ["a1", "a2", "c1", "c2"] }
-  expect "{failure}" == "failed (needed 2 replicas in zone b, but had 1), confirmed by a1, a2, c1, c2"
+  expect "{failure}"
+    == "failed (needed 2 replicas in zone b, but had 1), confirmed by a1, a2, c1, c2"
+}
+
+test "an outcome can be logged" with Log = FakeLog.new() {
+  Log.line("{Outcome { verdict: :read(Record(7, "secret")), confirmed: ["a1"] }}")
+  expect Log.lines == [`"read a value at version 7, confirmed by a1"`]
 }
 
 test "a failure gives each of its shortfalls" {
