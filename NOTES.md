@@ -2,8 +2,6 @@
 
 ## Open questions
 - **Should the ticket's case 7 fail at a3's fingerprint, or at a3's failure?** It's a read at `:all` of four, where a2 reports version 2 and fails, and then a3 reports version 3 and fails. The case says at a3's failure. But a2 and a3 can't confirm one record once a3 has reported, so the ticket's rule (11 below) says at the fingerprint, as case 4 does. I kept the rule. The read fails one step sooner than the case says, with the same outcome, and still asks a3 for its record.
-- **May a lean read turn to a replica that it didn't pick?** The ticket doesn't say what happens when a picked one drops out. It does turn to others, or else one dead replica would fail a quorum read of three, against rule 7. A replica that's merely slow counts as dropping out once the timer fires, so the read can then cost more messages than rule 9's, though the replica would have agreed.
-- **How many others should it ask after a timeout?** Just as many as it needs. So each silent replica can cost a timeout of its own: eight in a row at `:one`, if only the last of nine is up. Asking all the rest at once would cut that short, but add load just when replicas are slow.
 
 ## Rules that must always hold
 They hold on a cluster, on a move, for handovers and for lean reads.
@@ -22,19 +20,23 @@ They hold on a cluster, on a move, for handovers and for lean reads.
 
 ## Other rules
 - A level that needs nobody, or more replicas than the cluster or a zone has, is refused before anything is sent.
+- A zone that's named twice in `:per_zone` needs the greater of its counts, and not their sum.
 - A write that fails still leaves hints for the replicas that missed it.
 - Of two different writes with one version, a deletion wins, or else the value with the greater hash. Both can be reported as `:written`, and then one is gone without warning.
-- If a coordinator stops before a write has given up on a replica, there's no hint, even if the write had succeeded. That replica stays stale until a read repairs it.
+- If a coordinator stops before a write has given up on a replica, there's no hint, even if the write had succeeded. That replica stays stale until a read repairs it. If it's listed first, every lean read at `:one` gives its old value until then, even one that was deleted.
 - Hints have no limit. A million small ones take about 145 MB.
 - A read at a zone's level only asks the replicas in the zones that the level names. So it never waits for a distant zone, and doesn't repair it either.
 - A read doesn't ask a second replica for the record before its timeout. So while the first is silent, every read of a stored key takes a whole timeout, even at `:one`.
 - If the only replica with the newest version drops out of a read, the read carries on as if it had never answered, provided that the rest can meet the level.
+- A read only has to be as new as each replica's first answer. If one answers a repair to version 2 by showing version 3, the read still gives version 2, lists that replica, and doesn't mention the newer record.
+- A stale replica that answers just after its timeout isn't repaired, so a read can fail though enough replicas have answered.
+- A `:failed` doesn't say which message it's for. So one for a repeat of an earlier message makes a read give up on a replica that owes it a later answer, and can fail the read.
 - A repair that's missed leaves no hint. The next read that asks that replica tries again.
 - Once a read has given up on a replica, it sends it nothing more. What it had said still counts, as does a late answer, so it counts toward a record that it reported while another replica may yet send that one.
 - A read or handover doesn't fail before it knows which need falls short, even if it can no longer succeed. Say that a replica vouched for version 3 and dropped out, and a joiner then reports version 5. If the joiner sends it, the old cluster may be short, and if not, the joiners are. So the handover only fails at that answer or its timeout.
 - Any reply that shows a replica to be up to date clears its hint for that key, even if the request has ended.
 - Deliveries go round a replica's hints, each carrying on from the last. A hint is sent in the round that's under way or the next, however many others are refused or arrive. Their order within a round isn't fixed.
-- `:superseded` is a success. It's only reported if a replica showed the newer record before the outcome.
+- `:superseded` is a success. It's only reported if a replica showed the newer record before the outcome. The write may still be read, by a read that misses the newer record.
 - Encodings have no checksum, and leave that to the user's network and storage. A damaged record that looks newer is repaired onto the good copies.
 
 ### Moves
@@ -52,5 +54,6 @@ They hold on a cluster, on a move, for handovers and for lean reads.
 - It fetches and repairs like any read, among the replicas that it hears from. The others in its level's zones are *spares*, and may stay stale.
 - Once the replicas that it has asked can't meet its level, it picks spares by the same rule, and asks them for fingerprints. While it's waiting for a fingerprint or a record, it doesn't yet replace a replica that reported a newer record and dropped out. It asks none once it has an outcome.
 - If a need can only be met by a replica that reported a newer record and dropped out, it asks the remaining spares one at a time, in any of the level's zones, since one of them may have that record.
-- It doesn't ask a spare in place of a slow replica before its timeout.
+- It doesn't ask a spare in place of a slow replica before its timeout. It does then, so the read costs more messages than rule 9's, even if that replica would have agreed.
+- After a timeout it asks just as many spares as it needs. So each silent replica can cost a timeout of its own: eight in a row at `:one`, if only the last of nine is up.
 - A shortfall counts spares as available, since they could still have confirmed.

@@ -75,6 +75,7 @@ demo/main.stet is a longer one, with two zones and a read repair.
 - **A write** goes to every replica. Keys and values are bytes. You choose the version, such as a timestamp, and the greatest wins. To delete, write `Record.deletion(version)`. A write that fails isn't undone, and may still be read later.
 - **A read** asks the replicas in its level's zones: the first for its record, and the rest for fingerprints. So list the nearest first, unless it's down: a first replica that's silent costs the read a timeout. Each request takes its own cluster, so different keys can live on different replicas. A lean read asks fewer (see below).
 - **A read fails** as soon as some need can't be met by replicas that could all still confirm one and the same record, counting on no further answer from one that it has given up on. A shortfall's `available` is the most of that need's replicas that could still have confirmed any one record. It may wait while it can't yet tell which need falls short. Once it has failed it asks no new replica, but still fetches and repairs. That goes for lean reads, reads on a move and handovers too.
+- **A coordinator needs a new session each time it starts,** such as a random number. With its last one it would count the last run's replies, and a read could miss a write.
 - **Hints** are kept in memory, one for each replica and key, and have no limit. Watch `hints.count(name)`, and call `hints.drop(name)` if a replica is gone for good from all of your clusters. A write makes its hints when it gives up on a replica, so before you stop a coordinator, call `time_out` on each of `unfinished()` and save theirs.
 - **A replica with its own storage** calls `Response.to(message.ask, held)`, stores `save` durably if there is one, and then sends `message.reply(answer)`. It has to keep deletions, and to do those steps for one key at a time.
 - **You can print or log** a `Level`, `Need`, `Shortfall`, `Verdict` or `Outcome`. For example, `"{outcome}"` gives `read a value at version 7, confirmed by a1, a3`, or `failed (needed 2 replicas in zone b, but had 1), confirmed by a1, a2`. A value's bytes are never shown.
