@@ -32,7 +32,7 @@ They hold on a cluster, on a move, for handovers and for lean reads.
 - A stale replica that answers just after its timeout isn't repaired, so a read can fail though enough replicas have answered.
 - A `:failed` doesn't say which message it's for. So one for a repeat of an earlier message makes a read give up on a replica that owes it a later answer, and can fail the read.
 - A repair that's missed leaves no hint. The next read that asks that replica tries again.
-- Once a read has given up on a replica, it sends it nothing more. What it had said still counts, as does a late answer, so it counts toward a record that it reported while another replica may yet send that one.
+- Once a read has given up on a replica, it sends it nothing more. What it had said still counts, as does a late answer. So it can confirm a record that it reported, if another replica sends that one.
 - A read or handover doesn't fail before it knows which need falls short, even if it can no longer succeed. Say that a replica vouched for version 3 and dropped out, and a joiner then reports version 5. If the joiner sends it, the old cluster may be short, and if not, the joiners are. So the handover only fails at that answer or its timeout.
 - Any reply that shows a replica to be up to date clears its hint for that key, even if the request has ended.
 - Deliveries go round a replica's hints, each carrying on from the last. A hint is sent in the round that's under way or the next, however many others are refused or arrive. Their order within a round isn't fixed.

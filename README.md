@@ -101,7 +101,7 @@ There's no lean handover.
 Don't just change a cluster's list, or a quorum read can miss a quorum write. Go through a `Move(old, new)`, whose clusters may share all, some or none of their replicas. One that's only in the new cluster is a *joiner*. A move is refused if a name has different zones in the two.
 
 - **`write_on_move` and `read_on_move`** work like `write` and `read`, with the replicas of both clusters: the old one's in order, and then the joiners. The level has to be met in each cluster, and is refused if either would refuse it. A replica that's in both counts in both.
-- **`hand_over`** carries one key to the new cluster. It's a read on the move that also asks every joiner, whatever its zone, and only succeeds once they have all confirmed too. It needs no more of the old replicas than its level does, so a dead one can be replaced. It leaves no hints, may overlap other requests, and may be repeated.
+- **`hand_over`** carries one key to the new cluster. It's a read on the move that also asks every joiner, whatever its zone, and only succeeds once they have all confirmed too. It needs no more of the old replicas than its level does, so see step 2 for which move and level to give it. It leaves no hints, may overlap other requests, and may be repeated.
 - **A shortfall's `side`** is `:old_cluster`, `:new_cluster` or `:joiners`, and a failure lists them in that order. On a cluster it's none. A pattern that names just `need` and `available` now has to end in `..`.
 
 Replicas get no new kind of message, so they can run an earlier release.
@@ -112,7 +112,7 @@ If you follow these steps, a move ends once its live replicas answer, and loses 
 2. **Hand over every key at `:all`, among just the live replicas.**
    - **Get the keys from the storage of every live replica** of both clusters, once step 1 is done everywhere. Include the deleted ones, and leave out any that belong to your other clusters. A `MemoryReplica` has `keys()`.
    - **Make a second move, with the dead replicas taken out of both clusters,** and call `hand_over(live_move, key, :all)`. Use that move for nothing else, since its quorums are too small. A lower level can miss a write that one live replica holds.
-   - **Retry each failure until it succeeds.** If another replica dies, take that one out too. If that leaves either cluster with no live replica, there's nothing to hand over, so switch every coordinator to the other one.
+   - **Retry each failure until it succeeds.** If another replica dies, take that one out too. If that leaves either cluster with no live replica, there's nothing to hand over, so switch every coordinator to the other one, and go on to step 4.
 3. **Switch every coordinator to the new cluster,** and let the requests on the move finish. If any replica has died since step 1 began, then do step 2 once more, since it may have been its cluster's only holder of a write that was made on the move.
 4. **Retire each replica that left, unless it's in another of your clusters or moves.** Turn it off, call `hints.drop(name)` on every coordinator, and delete its saved hints. If it's still in use, keep its hints and go on delivering them, since `drop` forgets those for all keys. The ones from this move do it no harm. Finish this step before you begin another move.
 
@@ -197,8 +197,8 @@ fn main() {
     }
   }
 
-  // 3. From here on, requests are made on the new cluster.
-  // 4. c has left.
+  // 3. From here on, requests are made on the new cluster. Nobody has died since step 1.
+  // 4. c is in no other cluster, so it's retired.
   retire(edit coordinator, move, in_use: [after])
 
   // The write is safe, even without a, the last of the two that had confirmed it.

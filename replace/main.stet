@@ -71,8 +71,8 @@ fn main() {
     }
   }
 
-  // 3. From here on, requests are made on the new cluster.
-  // 4. c has left.
+  // 3. From here on, requests are made on the new cluster. Nobody has died since step 1.
+  // 4. c is in no other cluster, so it's retired.
   retire(edit coordinator, move, in_use: [after])
 
   // The write is safe, even without a, the last of the two that had confirmed it.
