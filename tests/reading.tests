@@ -193,7 +193,7 @@ test "a replica is only expected to send a record that it hadn't moved past when
   }
 }
 
-// a3's fingerprint already shows that it and a2 can't confirm one record (see NOTES.md).
+// a3's fingerprint already shows that it and a2 can't confirm one record.
 test "a read doesn't wait for a silent replica once two others can't agree" {
   var bench = Bench("a1 a2 a3 a4")
   for number in 1..=3 { bench.plant("a{number}", version(number)) }
