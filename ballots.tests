@@ -1,4 +1,4 @@
-import ./tests/helpers { cluster_of, move_of }
+import ./tests/helpers { cluster_of, move_of, short }
 
 const names = "a1 a2 a3 b1 b2 c1"
 
@@ -22,10 +22,8 @@ test "every level is met by just the votes that it describes" {
 test "a full zone doesn't make up for a short one" {
   votes = [true, true, true, false, true, false]
   expect ballot(:each_quorum).voters(votes) == ["a1", "a2", "a3", "b2"]
-  expect ballot(:each_quorum).shortfalls(votes) == [
-    Shortfall { need: Need { zone: "b", count: 2 }, available: 1 },
-    Shortfall { need: Need { zone: "c", count: 1 }, available: 0 },
-  ]
+  expect ballot(:each_quorum).shortfalls(votes)
+    == [short(1, of: 2, zone: "b"), short(0, of: 1, zone: "c")]
 }
 
 fn Ballot.votes_of(self, voters: Str) -> List<Bool> {

@@ -1,6 +1,6 @@
 import random
 import system { FakeLog, FakeStdout }
-import ../tests/helpers { Bench, move_of }
+import ../tests/helpers { Bench, move_of, version }
 import ../tests/model { Kind, Plan, some_of }
 
 const readme: [u8] = embed "../README.md"
@@ -15,8 +15,6 @@ test "a write outlives both of the replicas that confirmed it" {
 test "README.md shows this program" {
   expect source.cut_bytes("import quorum").1 is some(program) and readme.contains(program)
 }
-
-fn version(number: Int) -> Record { Record(number, "value {number}") }
 
 // Runs a request to its end, which takes a timeout if it asks a replica that's silent.
 fn Bench.run(edit self, take step: Step, silent: [Text]) -> Outcome {

@@ -1,6 +1,8 @@
+// What the tests share: short ways to write clusters, records and outcomes, and a bench to run
+// requests on.
 import quorum {
-  Cluster, Coordinator, Level, MemoryReplica, Message, Move, Record, Replica, Reply, RequestId,
-  Step,
+  Ask, Cluster, Coordinator, Level, MemoryReplica, Message, Move, Need, Outcome, Record, Replica,
+  Reply, RequestId, Shortfall, Side, Step,
 }
 
 // Makes a cluster from names such as "a1 a2 b1", whose first letters are their zones.
@@ -9,6 +11,27 @@ pub fn cluster_of(names: Str) -> Cluster {
 }
 
 pub fn move_of(from: Str, to: Str) -> Move { Move(cluster_of(from), cluster_of(to)) }
+
+pub fn version(number: Int) -> Record { Record(number, "value {number}") }
+
+pub fn asks(step: Step) -> List<(Text, Ask)> {
+  step.messages.map(message => (message.to, message.ask))
+}
+
+pub fn written(confirmed: List<Text>) -> Outcome { Outcome { verdict: :written, confirmed } }
+
+pub fn found(record: Record?, confirmed: List<Text>) -> Outcome {
+  Outcome { verdict: :read(record), confirmed }
+}
+
+pub fn failed(shortfalls: List<Shortfall>, confirmed: List<Text>) -> Outcome {
+  Outcome { verdict: :failed(shortfalls), confirmed }
+}
+
+// `short(1, of: 2)` has 1 of the 2 replicas that were needed.
+pub fn short(available: Int, of: Int, zone: Text? = none, side: Side? = none) -> Shortfall {
+  Shortfall { need: Need { zone, count: of }, available, side }
+}
 
 // A coordinator, its replicas, and the messages between them, which a test delivers one at a time.
 pub data Bench {
@@ -22,6 +45,16 @@ pub fn Bench.new(names: Str) -> Bench {
   cluster = cluster_of(names)
   replicas = Map.of(cluster.replicas(), replica => (replica.name, MemoryReplica()))
   Bench { cluster, coordinator: Coordinator(1), replicas, in_flight: [] }
+}
+
+// Replicas a1, a2 and so on, which hold these versions, where 0 stands for nothing.
+pub fn holding(versions: [Int]) -> Bench {
+  var bench = Bench(List.filled_by(versions.size, at => "a{at + 1}").join(" "))
+  for at, number in versions {
+    if number > 0 { bench.plant("a{at + 1}", version(number)) }
+  }
+
+  bench
 }
 
 // Puts a record straight into the named replicas, under the key "k".

@@ -1,18 +1,10 @@
 // Lean reads. Unless a test says otherwise, the cluster is a1, a2, a3.
-import quorum { Ask, Level, Need, Outcome, Record, Shortfall, Step }
+import quorum { Ask, Level, Need, Outcome, Record, Step }
 import random
-import ./helpers { Bench, move_of }
+import ./helpers { Bench, asks, failed, found, holding, move_of, short, version }
 import ./model { Kind, Plan, some_of }
 
 const nine = "a1 a2 a3 a4 a5 a6 a7 a8 a9"
-
-fn version(number: Int) -> Record { Record(number, "value {number}") }
-
-fn found(record: Record?, confirmed: List<Text>) -> Outcome {
-  Outcome { verdict: :read(record), confirmed }
-}
-
-fn asks(step: Step) -> List<(Text, Ask)> { step.messages.map(message => (message.to, message.ask)) }
 
 // Asks the first of these replicas for its record, and the rest for fingerprints.
 fn opening(names: Str) -> List<(Text, Ask)> {
@@ -22,16 +14,6 @@ fn opening(names: Str) -> List<(Text, Ask)> {
   }
 
   wanted
-}
-
-// Replicas a1, a2 and so on, which hold these versions, where 0 stands for nothing.
-fn holding(versions: [Int]) -> Bench {
-  var bench = Bench(List.filled_by(versions.size, at => "a{at + 1}").join(" "))
-  for at, number in versions {
-    if number > 0 { bench.plant("a{at + 1}", version(number)) }
-  }
-
-  bench
 }
 
 // Delivers a message to each of these replicas in turn, and checks that the read does nothing.
@@ -210,15 +192,13 @@ test "a lean read only fails once it has run out of spares" {
   }
 
   last = bench.time_out(request)
-  shortfall = Shortfall { need: Need { zone: none, count: 1 }, available: 0 }
-  expect last.outcome?.verdict == :failed([shortfall]) and last.is_finished
+  expect last.outcome?.verdict == :failed([short(0, of: 1)]) and last.is_finished
 }
 
 test "spares that couldn't help aren't asked, but count as available" {
   var bench = holding([1, 1, 1])
   step = bench.time_out(bench.lean_read(:quorum).request)
-  shortfall = Shortfall { need: Need { zone: none, count: 2 }, available: 1 }
-  expect step.outcome == Outcome { verdict: :failed([shortfall]), confirmed: [] }
+  expect step.outcome == failed([short(1, of: 2)], [])
   expect step.messages.is_empty() and step.is_finished
 }
 
@@ -228,8 +208,7 @@ test "a lean read doesn't wait for a record that it couldn't repair a late repli
   bench.stays_quiet("a2")
   expect asks(bench.time_out(request)) == [("a2", :send_record), ("a3", :send_fingerprint)]
   bench.stays_quiet("a1")
-  shortfall = Shortfall { need: Need { zone: none, count: 2 }, available: 1 }
-  expect bench.refuse("a3").outcome == Outcome { verdict: :failed([shortfall]), confirmed: ["a1"] }
+  expect bench.refuse("a3").outcome == failed([short(1, of: 2)], ["a1"])
 }
 
 test "no other zone's spares are asked once a zone's lost replicas can't agree" {
@@ -244,8 +223,7 @@ test "no other zone's spares are asked once a zone's lost replicas can't agree" 
   expect asks(bench.deliver("b2")) == [("b2", :send_record)]
   expect asks(bench.refuse("b2")) == [("b3", :send_fingerprint)]
 
-  shortfall = Shortfall { need: Need { zone: "b", count: 2 }, available: 1 }
-  outcome = Outcome { verdict: :failed([shortfall]), confirmed: ["a1", "a2", "c1", "c2"] }
+  outcome = failed([short(1, of: 2, zone: "b")], ["a1", "a2", "c1", "c2"])
   expect bench.refuse("b3") == Step { request, outcome, is_finished: true }
 }
 

@@ -1,26 +1,12 @@
 // Writes, reads and handovers on a move. Unless a test says otherwise, it replaces a3 with a4.
-import quorum { Ask, Level, Need, Outcome, Record, Shortfall, Side, Step }
-import ./helpers { Bench, move_of }
+import quorum { Level, Need, Record, Step }
+import ./helpers { Bench, asks, found, move_of, short, version, written }
 
 fn replacing() -> quorum.Move { move_of("a1 a2 a3", "a1 a2 a4") }
 
 fn adding_a_zone() -> quorum.Move { move_of("a1 a2 a3", "a1 a2 a3 b1 b2 b3") }
 
-fn version(number: Int) -> Record { Record(number, "value {number}") }
-
-fn written(confirmed: List<Text>) -> Outcome { Outcome { verdict: :written, confirmed } }
-
-fn found(record: Record?, confirmed: List<Text>) -> Outcome {
-  Outcome { verdict: :read(record), confirmed }
-}
-
-fn short(side: Side, needed: Int, available: Int, zone: Text? = none) -> Shortfall {
-  Shortfall { need: Need { zone, count: needed }, available, side }
-}
-
 fn recipients(step: Step) -> Text { step.messages.map(message => message.to).join(" ") }
-
-fn asks(step: Step) -> List<(Text, Ask)> { step.messages.map(message => (message.to, message.ask)) }
 
 fn hinted(step: Step) -> Text { step.hints.map(hint => hint.to).join(" ") }
 
@@ -51,7 +37,7 @@ test "all of the new cluster can't make up for the old one" {
   request = bench.write_on_move(move_of("a1 a2 a3", "a4 a5 a6"), version(1), :quorum).request
   bench.stays_open("a1 a4 a5 a6")
   step = bench.time_out(request)
-  expect step.outcome?.verdict == :failed([short(:old_cluster, 2, 1)])
+  expect step.outcome?.verdict == :failed([short(1, of: 2, side: :old_cluster)])
   expect hinted(step) == "a2 a3"
 }
 
@@ -60,7 +46,7 @@ test "the old cluster's shortfalls are listed before the new one's" {
   request = bench.write_on_move(move_of("a1 a2 a3", "a4 a5 a6"), version(1), :quorum).request
   bench.stays_open("a1 a4")
   expect bench.time_out(request).outcome?.verdict
-    == :failed([short(:old_cluster, 2, 1), short(:new_cluster, 2, 1)])
+    == :failed([short(1, of: 2, side: :old_cluster), short(1, of: 2, side: :new_cluster)])
 }
 
 test "a write fails as soon as one cluster can't meet its level" {
@@ -68,7 +54,7 @@ test "a write fails as soon as one cluster can't meet its level" {
   _ = bench.write_on_move(adding_a_zone(), version(1), :each_quorum)
   expect bench.refuse("b3").outcome is none
   step = bench.refuse("b1")
-  expect step.outcome?.verdict == :failed([short(:new_cluster, 2, 1, zone: "b")])
+  expect step.outcome?.verdict == :failed([short(1, of: 2, zone: "b", side: :new_cluster)])
   expect not step.is_finished
 }
 
@@ -176,7 +162,7 @@ test "a handover fails without a joiner, leaves no hint, and can be repeated" {
   request = bench.hand_over(replacing(), :quorum).request
   bench.stays_open("a1 a2")
   step = bench.time_out(request)
-  expect step.outcome?.verdict == :failed([short(:joiners, 1, 0)]) and step.is_finished
+  expect step.outcome?.verdict == :failed([short(0, of: 1, side: :joiners)]) and step.is_finished
   expect step.hints.is_empty() and bench.coordinator.hints.all().is_empty()
 
   bench.in_flight.clear()
@@ -190,13 +176,16 @@ test "a handover fails as soon as a joiner refuses its question or its repair" {
   bench.plant("a1", version(1))
   _ = bench.hand_over(adding_a_zone(), :local_quorum("a"))
   bench.stays_open(each("", "a1 b2"))
-  expect bench.refuse("b2").outcome?.verdict == :failed([short(:joiners, 3, 2)])
+  expect bench.refuse("b2").outcome?.verdict == :failed([short(2, of: 3, side: :joiners)])
 }
 
 test "the joiners' shortfall is listed last" {
   var bench = Bench("a1 a2 a3 a4")
-  expect bench.time_out(bench.hand_over(replacing(), :quorum).request).outcome?.verdict
-    == :failed([short(:old_cluster, 2, 0), short(:new_cluster, 2, 0), short(:joiners, 1, 0)])
+  expect bench.time_out(bench.hand_over(replacing(), :quorum).request).outcome?.verdict == :failed([
+    short(0, of: 2, side: :old_cluster),
+    short(0, of: 2, side: :new_cluster),
+    short(0, of: 1, side: :joiners),
+  ])
 }
 
 test "a local handover asks every joiner, and needs them all as well as its level" {
@@ -260,8 +249,8 @@ test "a handover waits for a newer record if that decides which side falls short
   for name in ["a3", "a1"] { expect bench.refuse(name).outcome is none }
   bench.stays_open("a2 a4")
   if each(true, false) {
-    expect bench.deliver("a4").outcome?.verdict == :failed([short(:old_cluster, 2, 1)])
+    expect bench.deliver("a4").outcome?.verdict == :failed([short(1, of: 2, side: :old_cluster)])
   } else {
-    expect bench.refuse("a4").outcome?.verdict == :failed([short(:joiners, 1, 0)])
+    expect bench.refuse("a4").outcome?.verdict == :failed([short(0, of: 1, side: :joiners)])
   }
 }

@@ -1,4 +1,4 @@
-// test/importer.sh also runs these in a project that imports the package.
+// test/importer.sh also runs these in a project that imports the package, so they use no helpers.
 import quorum { Level, Need, Outcome, Record, Shortfall, Verdict }
 import system { FakeLog }
 

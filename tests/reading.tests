@@ -1,23 +1,5 @@
-import quorum { Ask, Need, Outcome, Record, Shortfall, Step }
-import ./helpers { Bench }
-
-fn version(number: Int) -> Record { Record(number, "value {number}") }
-
-fn asks(step: Step) -> List<(Text, Ask)> { step.messages.map(message => (message.to, message.ask)) }
-
-fn found(record: Record?, confirmed: List<Text>) -> Outcome {
-  Outcome { verdict: :read(record), confirmed }
-}
-
-// Three replicas that hold these versions, where 0 stands for nothing.
-fn holding(versions: [Int; 3]) -> Bench {
-  var bench = Bench("a1 a2 a3")
-  for at, number in versions {
-    if number > 0 { bench.plant("a{at + 1}", version(number)) }
-  }
-
-  bench
-}
+import quorum { Record, Step }
+import ./helpers { Bench, asks, failed, found, holding, short, version }
 
 test "replicas that agree cost one record, and a fingerprint from each of the others" {
   var bench = holding([1, 1, 1])
@@ -59,9 +41,8 @@ test "a read fails if its repair isn't confirmed" {
   var bench = holding([2, 1, 1])
   request = bench.read(:quorum).request
   for name in ["a1", "a2", "a3"] { expect bench.deliver(name).outcome is none }
-  shortfall = Shortfall { need: Need { zone: none, count: 2 }, available: 1 }
   step = bench.time_out(request)
-  expect step.outcome == Outcome { verdict: :failed([shortfall]), confirmed: ["a1"] }
+  expect step.outcome == failed([short(1, of: 2)], ["a1"])
   expect step.is_finished
 }
 
@@ -147,11 +128,6 @@ test "a read doesn't fail while a replica that dropped out can still vouch for t
   expect bench.deliver("a3").outcome == found(version(1), ["a2", "a3"])
 }
 
-fn failed(available: Int, needed: Int, confirmed: List<Text>) -> Outcome {
-  shortfall = Shortfall { need: Need { zone: none, count: needed }, available }
-  Outcome { verdict: :failed([shortfall]), confirmed }
-}
-
 // Reads at :all. The read gets a1's record and a2's fingerprint, but a2 fails to send its record.
 fn Bench.read_until_a2_fails(edit self) {
   _ = @read(:all)
@@ -163,7 +139,7 @@ test "a read fails without waiting for a record that can't help, but still fetch
   var bench = holding([1, 2, 3])
   bench.read_until_a2_fails()
   step = bench.deliver("a3")
-  expect step.outcome == failed(available: 2, needed: 3, confirmed: ["a1"])
+  expect step.outcome == failed([short(2, of: 3)], ["a1"])
   expect asks(step) == [("a3", :send_record)]
   expect asks(bench.deliver("a3")) == [("a1", :store(version(3)))]
   expect bench.deliver("a1") == Step { request: step.request, is_finished: true }
@@ -184,7 +160,7 @@ test "a replica is only expected to send a record that it hadn't moved past when
   moved_on = repeat.reply(:fingerprint(version(3).fingerprint))
   if each(true, false) {
     expect bench.receive(moved_on).outcome is none
-    expect bench.refuse("a2").outcome == failed(available: 2, needed: 3, confirmed: ["a1"])
+    expect bench.refuse("a2").outcome == failed([short(2, of: 3)], ["a1"])
   } else {
     expect bench.refuse("a2").outcome is none
     overtaken = bench.reply_of("a3")
@@ -195,11 +171,10 @@ test "a replica is only expected to send a record that it hadn't moved past when
 
 // a3's fingerprint already shows that it and a2 can't confirm one record.
 test "a read doesn't wait for a silent replica once two others can't agree" {
-  var bench = Bench("a1 a2 a3 a4")
-  for number in 1..=3 { bench.plant("a{number}", version(number)) }
+  var bench = holding([1, 2, 3, 0])
   bench.read_until_a2_fails()
   step = bench.deliver("a3")
-  expect step.outcome == failed(available: 3, needed: 4, confirmed: ["a1"])
+  expect step.outcome == failed([short(3, of: 4)], ["a1"])
   expect asks(step) == [("a3", :send_record)]
   expect bench.refuse("a3") == Step { request: step.request }
 }
@@ -233,8 +208,7 @@ test "a failure names only the zone that caused it, even if no record had arrive
   bench.plant("a1 a2 a3 b1 b2", version(1))
   request = bench.read(:each_quorum).request
   for name in ["a2", "a3", "b1"] { _ = bench.deliver(name) }
-  shortfall = Shortfall { need: Need { zone: "b", count: 2 }, available: 1 }
-  expect bench.time_out(request).outcome?.verdict == :failed([shortfall])
+  expect bench.time_out(request).outcome?.verdict == :failed([short(1, of: 2, zone: "b")])
 }
 
 test "a hint is neither returned by a read nor counted by it" {

@@ -1,7 +1,5 @@
-import quorum { Coordinator, Need, Outcome, Record, Reply, Shortfall }
-import ./helpers { Bench }
-
-fn written(confirmed: List<Text>) -> Outcome { Outcome { verdict: :written, confirmed } }
+import quorum { Record }
+import ./helpers { Bench, failed, short, written }
 
 test "a write goes to every replica, and succeeds as soon as the level is met" {
   var bench = Bench("a1 a2 b1")
@@ -63,8 +61,7 @@ test "a write fails as soon as it can't succeed, and says where it fell short" {
   expect bench.refuse("a2").outcome is none
 
   step = bench.refuse("a3")
-  shortfall = Shortfall { need: Need { zone: "a", count: 2 }, available: 1 }
-  expect step.outcome == Outcome { verdict: :failed([shortfall]), confirmed: ["a1"] }
+  expect step.outcome == failed([short(1, of: 2, zone: "a")], ["a1"])
   expect not step.is_finished
 }
 
