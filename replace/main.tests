@@ -1,7 +1,7 @@
 import random
 import system { FakeLog, FakeStdout }
 import ../tests/helpers { Bench, move_of, version }
-import ../tests/model { Kind, Plan, some_of }
+import ../tests/model { Plan }
 
 const readme: [u8] = embed "../README.md"
 const source: [u8] = embed "main.stet"
@@ -119,9 +119,8 @@ type Trial {
 
 fn Trial.new(seed: Int) -> Trial {
   var rng = random.new(seed)
-  before = some_of(edit rng, names, always: [names[rng.below(names.size)]])
-  after = some_of(edit rng, names, always: [names[rng.below(names.size)]])
-  Trial { rng, plan: Plan { before, after, kind: :on_old }, bench: Bench(names.join(" ")) }
+  move = Plan.draw(edit rng, names)
+  Trial { rng, plan: Plan { ..move, kind: :on_old }, bench: Bench(names.join(" ")) }
 }
 
 fn Trial.draw(edit self, chance: F64) -> List<Text> { names.filter(_ => @rng.chance(chance)) }

@@ -2,7 +2,7 @@
 // so each one's first answer settles it, and the model knows just when the outcome is due.
 import quorum { Ask, Coordinator, Level, MemoryReplica, Outcome, Record, Verdict }
 import random
-import ./model { Kind, Plan, some_of }
+import ./model { Kind, Plan }
 
 const names: List<Text> = ["a1", "a2", "a3", "a4", "b1", "b2", "b3", "c1"]
 
@@ -96,23 +96,19 @@ fn check_request(edit rng: random.Rng, plan: Plan, writes: Record?, level: Level
 
 test "a request on any move asks, ends and leaves hints just as the model says" (seed: Int) {
   var rng = random.new(seed)
-  before = some_of(edit rng, names, always: [names[rng.below(names.size)]])
-  after = some_of(edit rng, names, always: [names[rng.below(names.size)]])
+  move = Plan.draw(edit rng, names)
   for level in levels {
-    check_request(edit rng, Plan { before, after, kind: :on_move }, Record(1, "x"), level)
-    for kind in Kind.all {
-      check_request(edit rng, Plan { before, after, kind }, none, level)
-    }
+    check_request(edit rng, move, Record(1, "x"), level)
+    for kind in Kind.all { check_request(edit rng, Plan { ..move, kind }, none, level) }
   }
 }
 
 test "a lean read picks its replicas and its spares just as the model says" (seed: Int) {
   var rng = random.new(seed)
-  before = some_of(edit rng, names, always: [names[rng.below(names.size)]])
-  after = some_of(edit rng, names, always: [names[rng.below(names.size)]])
+  move = Plan.draw(edit rng, names)
   for level in levels {
     for kind in [Kind.on_old, :on_move] {
-      check_request(edit rng, Plan { before, after, kind, is_lean: true }, none, level)
+      check_request(edit rng, Plan { ..move, kind, is_lean: true }, none, level)
     }
   }
 }

@@ -3,7 +3,7 @@
 import quorum { Level, Outcome, Record, Reply }
 import random
 import ./helpers { Bench }
-import ./model { Kind, Plan, some_of }
+import ./model { Kind, Plan }
 
 const names: List<Text> = ["a1", "b1", "a2", "b2", "a3"]
 
@@ -83,25 +83,21 @@ test "a read only fails once its level can't be met, whenever its replicas drop 
 
 test "so does a read or a handover on a move" (seed: Int) {
   var rng = random.new(seed)
-  before = some_of(edit rng, names, always: ["a1"])
-  after = some_of(edit rng, names, always: ["a2"])
+  move = Plan.draw_with(edit rng, names, in_old: ["a1"], in_new: ["a2"])
   for kind in [Kind.on_move, :handover] {
-    for level in levels {
-      check_failing_read(edit rng, Plan { before, after, kind }, level)
-    }
+    for level in levels { check_failing_read(edit rng, Plan { ..move, kind }, level) }
   }
 }
 
 test "so does a lean read, on a cluster or a move" (seed: Int) {
   var rng = random.new(seed)
-  before = some_of(edit rng, names, always: ["a1"])
-  after = some_of(edit rng, names, always: ["a2"])
+  move = Plan.draw_with(edit rng, names, in_old: ["a1"], in_new: ["a2"])
   for level in levels {
     check_failing_read(
       edit rng,
       Plan { before: names, after: names, kind: :on_old, is_lean: true },
       level,
     )
-    check_failing_read(edit rng, Plan { before, after, kind: :on_move, is_lean: true }, level)
+    check_failing_read(edit rng, Plan { ..move, is_lean: true }, level)
   }
 }

@@ -3,7 +3,7 @@
 // late, repeated and reordered, and writes land at any time. Version 0 stands for nothing.
 import quorum { Coordinator, Level, Message, Record, Reply, Shortfall, Step }
 import random
-import ./model { Kind, Plan, some_of }
+import ./model { Kind, Plan }
 
 const names: List<Text> = ["a1", "b1", "a2", "b2", "a3"]
 
@@ -133,12 +133,11 @@ test "any read fails just when no future meets one of its needs, and counts the 
   seed: Int,
 ) {
   var rng = random.new(seed)
-  before = some_of(edit rng, names, always: ["a1", "a3"])
-  after = some_of(edit rng, names, always: ["a2", "a3"])
+  move = Plan.draw_with(edit rng, names, in_old: ["a1", "a3"], in_new: ["a2", "a3"])
   for kind in [Kind.on_old, :on_move, :handover] {
     for level in levels {
       is_lean = kind is not :handover and rng.chance(0.5)
-      check_read(edit rng, Plan { before, after, kind, is_lean }, level)
+      check_read(edit rng, Plan { ..move, kind, is_lean }, level)
     }
   }
 }

@@ -2,7 +2,7 @@
 import quorum { Ask, Level, Need, Outcome, Record, Step }
 import random
 import ./helpers { Bench, asks, failed, found, holding, move_of, short, version }
-import ./model { Kind, Plan, some_of }
+import ./model { Kind, Plan }
 
 const nine = "a1 a2 a3 a4 a5 a6 a7 a8 a9"
 
@@ -256,14 +256,8 @@ test "agreeing replicas cost one message each, however their replies are repeate
 ) {
   var rng = random.new(seed)
   names: List<Text> = ["a1", "a2", "a3", "a4", "b1", "b2", "b3"]
-  before = some_of(edit rng, names, always: ["a1"])
-  after = some_of(edit rng, names, always: ["a2"])
-  plan = Plan {
-    before,
-    after,
-    kind: if rng.chance(0.5) { Kind.on_old } else { :on_move },
-    is_lean: true,
-  }
+  move = Plan.draw_with(edit rng, names, in_old: ["a1"], in_new: ["a2"])
+  plan = Plan { ..move, kind: if rng.chance(0.5) { Kind.on_old } else { :on_move }, is_lean: true }
 
   for level in [Level.one, :quorum, :all, :local_quorum("a"), :each_quorum] {
     // The spares hold something else, which the read never learns.

@@ -9,8 +9,22 @@ pub type Kind = on_old | on_new | on_move | handover
 // The clusters of a move, and which of them a request is made on. Only a read can be lean.
 pub data Plan { before: List<Text>, after: List<Text>, kind: Kind, is_lean: Bool = false }
 
+// Draws a move between any two clusters of these names.
+pub fn Plan.draw(edit rng: random.Rng, names: [Text]) -> Plan {
+  before = some_of(edit rng, names, always: [names[rng.below(names.size)]])
+  after = some_of(edit rng, names, always: [names[rng.below(names.size)]])
+  Plan { before, after, kind: :on_move }
+}
+
+// Draws a move whose clusters are sure to have certain replicas, such as those that a level needs.
+pub fn Plan.draw_with(edit rng: random.Rng, names: [Text], in_old: [Text], in_new: [Text]) -> Plan {
+  before = some_of(edit rng, names, always: in_old)
+  after = some_of(edit rng, names, always: in_new)
+  Plan { before, after, kind: :on_move }
+}
+
 // Picks some of the names, in any order, but always these ones.
-pub fn some_of(edit rng: random.Rng, names: [Text], always: [Text]) -> List<Text> {
+fn some_of(edit rng: random.Rng, names: [Text], always: [Text]) -> List<Text> {
   var picked = names.filter(name => always.has(name) or rng.chance(0.6))
   rng.shuffle(edit picked)
   picked

@@ -6,7 +6,7 @@ import quorum {
   Coordinator, Hint, Level, MemoryReplica, Message, Outcome, Record, Reply, RequestId, Step,
 }
 import random
-import ./model { Kind, Plan, some_of }
+import ./model { Kind, Plan }
 
 const names: List<Text> = ["a1", "b1", "a2", "c1", "b2", "a3", "b3"]
 
@@ -88,8 +88,9 @@ fn World.new(seed: Int) -> World {
 
 fn World.with_move(seed: Int) -> World {
   var world = World(seed)
-  world.before = some_of(edit world.rng, names, always: [names[world.rng.below(names.size)]])
-  world.after = some_of(edit world.rng, names, always: [names[world.rng.below(names.size)]])
+  move = Plan.draw(edit world.rng, names)
+  world.before = move.before
+  world.after = move.after
   world.kinds = copy Kind.all
   world
 }
