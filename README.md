@@ -264,4 +264,4 @@ All of this holds on a cluster and on a move. Handovers and lean reads count as 
 - That a fingerprint holds its value's SHA-256, that the greater hash wins a tie, and that the encoded bytes haven't changed. Every build also checks the encoded types against saved/.
 - What's printed, and that the demo and this page's examples run in a project that imports the package (test/importer.sh).
 
-tests/foresight.tests checks each step of a read against the ways that it could still end. tests/network.tests checks every outcome against what the replicas really hold, while three coordinators overlap and restart on a network that loses, repeats and reorders messages. It also overlaps requests on a move with those on both of its clusters, and lean reads with all of them.
+tests/failures_are_on_time.tests checks each step of a read against the ways that it could still end. tests/network.tests checks every outcome against what the replicas really hold, while three coordinators overlap and restart on a network that loses, repeats and reorders messages. It also overlaps requests on a move with those on both of its clusters, and lean reads with all of them.

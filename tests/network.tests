@@ -287,10 +287,7 @@ test "every rule holds while coordinators overlap on a faulty network" (
   world.heal()
 }
 
-test "every rule holds on a move too, and between it and its clusters" (
-  seed: Int,
-  faults: Percent,
-) {
+test "every rule holds on a move, and between it and its clusters" (seed: Int, faults: Percent) {
   var world = World.with_move(seed)
   world.run(600, F64(faults) / 100.0)
   world.heal()

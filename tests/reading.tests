@@ -145,7 +145,7 @@ test "a read fails without waiting for a record that can't help, but still fetch
   expect bench.deliver("a1") == Step { request: step.request, is_finished: true }
 }
 
-test "a read does wait for the record that a lost replica vouched for" {
+test "a read waits for the record that a lost replica vouched for" {
   var bench = holding([1, 2, 2])
   bench.read_until_a2_fails()
   expect asks(bench.deliver("a3")) == [("a3", :send_record)]

@@ -1,6 +1,7 @@
-// Checks just when a read fails, and with which shortfalls. After each of its steps, this plays out
+// Checks the exact step at which a read fails, and its shortfalls. After each step, this plays out
 // the kindest future for each version, and counts the replicas that would then confirm. Replies are
-// late, repeated and reordered, and writes land at any time. Version 0 stands for nothing.
+// late, repeated and reordered, and writes land at any time. Version 0 stands for nothing. What a
+// read does after its outcome is left to failures_are_final.tests.
 import quorum { Coordinator, Level, Message, Record, Reply, Shortfall, Step }
 import random
 import ./model { Kind, Plan }

@@ -1,5 +1,6 @@
-// Holds requests on drawn moves against the model, one reply at a time. The replicas hold nothing,
-// so each one's first answer settles it, and the model knows just when the outcome is due.
+// Checks whom every kind of request asks, when it ends and which hints it leaves, one reply at a
+// time. The replicas hold nothing, so each one's first answer settles it, and the model can predict
+// every step. Reads of replicas that disagree are in the two failures_are_*.tests.
 import quorum { Ask, Coordinator, Level, MemoryReplica, Outcome, Record, Verdict }
 import random
 import ./model { Kind, Plan }

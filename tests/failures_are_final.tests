@@ -1,5 +1,7 @@
-// Follows a read to its end while replicas drop out at any point, and holds its failure against all
-// that they told it, before and after. No reply is late, since one of those can undo any failure.
+// Checks a read's failure against what happens next. This follows a read of real replicas past its
+// outcome to its end, and the fetches and repairs that it goes on with must never make up for a
+// shortfall. No reply is late, since one of those can undo any failure. The exact step at which a
+// read fails is left to failures_are_on_time.tests, which stops at the outcome.
 import quorum { Level, Outcome, Record, Reply }
 import random
 import ./helpers { Bench }
@@ -75,13 +77,13 @@ fn check_failing_read(edit rng: random.Rng, plan: Plan, level: Level) {
   expect outcome is not none
 }
 
-test "a read only fails once its level can't be met, whenever its replicas drop out" (seed: Int) {
+test "a read on a cluster only fails once its level can't be met" (seed: Int) {
   var rng = random.new(seed)
   plan = Plan { before: names, after: names, kind: :on_old }
   for level in levels { check_failing_read(edit rng, plan, level) }
 }
 
-test "so does a read or a handover on a move" (seed: Int) {
+test "a read on a move, or a handover, only fails once its level can't be met" (seed: Int) {
   var rng = random.new(seed)
   move = Plan.draw_with(edit rng, names, in_old: ["a1"], in_new: ["a2"])
   for kind in [Kind.on_move, :handover] {
@@ -89,7 +91,7 @@ test "so does a read or a handover on a move" (seed: Int) {
   }
 }
 
-test "so does a lean read, on a cluster or a move" (seed: Int) {
+test "a lean read, on a cluster or a move, only fails once its level can't be met" (seed: Int) {
   var rng = random.new(seed)
   move = Plan.draw_with(edit rng, names, in_old: ["a1"], in_new: ["a2"])
   for level in levels {
