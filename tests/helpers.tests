@@ -24,7 +24,7 @@ pub fn found(record: Record?, confirmed: List<Text>) -> Outcome {
   Outcome { verdict: :read(record), confirmed }
 }
 
-pub fn failed(shortfalls: List<Shortfall>, confirmed: List<Text>) -> Outcome {
+pub fn failed(shortfalls: [Shortfall], confirmed: List<Text>) -> Outcome {
   Outcome { verdict: :failed(shortfalls), confirmed }
 }
 
@@ -106,6 +106,11 @@ pub fn Bench.reply_of(edit self, name: Str) -> Reply {
 }
 
 pub fn Bench.deliver(edit self, name: Str) -> Step { @receive(@reply_of(name)) }
+
+// Delivers a message to each of these replicas in turn, and checks that there's no outcome yet.
+pub fn Bench.stays_open(edit self, names: Str) {
+  for name in names.words() { expect @deliver(name).outcome is none }
+}
 
 pub fn Bench.refuse(edit self, name: Str) -> Step { @receive(@lose(name).reply(:failed)) }
 

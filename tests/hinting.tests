@@ -1,6 +1,6 @@
 import quorum { Coordinator, Hint, MemoryReplica, Message, Record }
 import random
-import ./helpers { Bench }
+import ./helpers { Bench, asks, found, version, written }
 
 fn Bench.hint_for(self, name: Str) -> Record? { @coordinator.hints.get(name, "k") }
 
@@ -48,6 +48,24 @@ test "a confirmation that comes after the timeout clears the hint" {
   _ = bench.time_out(bench.write(Record(1, "x"), :one).request)
   _ = bench.deliver("a1")
   expect bench.hint_for("a1") is none
+}
+
+test "a confirmed repair clears the hint, and even a negative version is newer than nothing" {
+  var bench = Bench("a1 a2 a3")
+  record = version(-4)
+  _ = bench.write(record, :quorum)
+  bench.stays_open("a1")
+  expect bench.deliver("a2").outcome == written(["a1", "a2"])
+  expect bench.refuse("a3").hints == [Hint { to: "a3", key: ['k'], record }]
+
+  _ = bench.read(:quorum)
+  bench.stays_open("a1")
+  expect bench.deliver("a2").outcome == found(record, ["a1", "a2"])
+  expect asks(bench.deliver("a3")) == [("a3", :store(record))]
+  expect bench.hint_for("a3") == record
+
+  _ = bench.deliver("a3")
+  expect bench.hint_for("a3") is none and bench.coordinator.deliver_hints("a3", 100).is_empty()
 }
 
 test "a failure that comes after a confirmation leaves no hint" {

@@ -237,6 +237,18 @@ test "a late answer still counts, and no spare is asked after the outcome" {
   expect bench.refuse("a3") == Step { request, is_finished: true }
 }
 
+test "a stale replica that answers late isn't repaired, so the read can fail without it" {
+  var bench = holding([2, 1, 0])
+  request = bench.lean_read(:quorum).request
+  bench.stays_quiet("a1")
+  expect asks(bench.time_out(request)) == [("a3", :send_fingerprint)]
+  bench.stays_quiet("a2")
+
+  outcome = failed([short(1, of: 2)], ["a1"])
+  expect bench.time_out(request) == Step { request, outcome, is_finished: true }
+  expect bench.coordinator.hints.all().is_empty()
+}
+
 test "another zone's spares are searched for the record that a lost replica vouched for" {
   var bench = Bench("a1 b1 a2 a3 a4")
   bench.plant("a1 a2", version(1))
@@ -249,6 +261,26 @@ test "another zone's spares are searched for the record that a lost replica vouc
   expect bench.deliver("a3").outcome == found(version(2), ["b1", "a3"])
   bench.stays_quiet("a1")
   expect bench.deliver("a2").is_finished and bench.in_flight.is_empty()
+}
+
+test "on a move, a lean read fails once it has searched every spare for a lost record" {
+  var bench = Bench("a1 b1 a2 a3")
+  bench.plant("a1 a2 a3", version(1))
+  bench.plant("b1", version(2))
+  move = move_of("a1 b1 a2", "a1 b1 a3")
+  start = bench.lean_read_on_move(move, :per_zone([("a", 1), ("b", 1)]))
+  expect asks(start) == opening("a1 b1")
+  bench.stays_quiet("a1")
+  expect asks(bench.deliver("b1")) == [("b1", :send_record)]
+  expect asks(bench.refuse("b1")) == [("a2", :send_fingerprint)]
+  expect asks(bench.deliver("a2")) == [("a3", :send_fingerprint)]
+
+  shortfalls = [
+    short(0, of: 1, zone: "b", side: :old_cluster),
+    short(0, of: 1, zone: "b", side: :new_cluster),
+  ]
+
+  bench.ends_at("a3", failed(shortfalls, ["a1", "a2", "a3"]))
 }
 
 test "agreeing replicas cost one message each, however their replies are repeated or reordered" (

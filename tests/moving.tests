@@ -1,6 +1,6 @@
 // Writes, reads and handovers on a move. Unless a test says otherwise, it replaces a3 with a4.
 import quorum { Level, Need, Record, Step }
-import ./helpers { Bench, asks, found, move_of, short, version, written }
+import ./helpers { Bench, asks, failed, found, holding, move_of, short, version, written }
 
 fn replacing() -> quorum.Move { move_of("a1 a2 a3", "a1 a2 a4") }
 
@@ -9,11 +9,6 @@ fn adding_a_zone() -> quorum.Move { move_of("a1 a2 a3", "a1 a2 a3 b1 b2 b3") }
 fn recipients(step: Step) -> Text { step.messages.map(message => message.to).join(" ") }
 
 fn hinted(step: Step) -> Text { step.hints.map(hint => hint.to).join(" ") }
-
-// Delivers a message to each of these replicas in turn, and checks that there's no outcome yet.
-fn Bench.stays_open(edit self, names: Str) {
-  for name in names.words() { expect @deliver(name).outcome is none }
-}
 
 test "a write goes to each replica once, and needs a quorum of both clusters" {
   var bench = Bench("a1 a2 a3 a4")
@@ -73,6 +68,14 @@ test "a quorum in each zone includes a zone that's only in the new cluster" {
   expect bench.deliver(last).outcome == written(["a1", "a2", "b1", "b2"])
 }
 
+test "a zone that's named twice needs the greater count, in each cluster" {
+  var bench = Bench("a1 a2 a3 a4")
+  request = bench.write_on_move(replacing(), version(1), :per_zone([("a", 1), ("a", 2)])).request
+  bench.stays_open("a1 a3")
+  expect bench.deliver("a4").outcome == written(["a1", "a3", "a4"])
+  expect hinted(bench.time_out(request)) == "a2"
+}
+
 test "a quorum of a shrinking cluster isn't always a quorum of what's left" {
   var bench = Bench("a1 a2 a3 a4 a5")
   _ = bench.write_on_move(move_of("a1 a2 a3 a4 a5", "a1 a2 a3"), version(1), :quorum)
@@ -127,6 +130,21 @@ test "a read waits for a joiner's repair if the new cluster needs it" {
   _ = bench.read_on_move(replacing(), :quorum)
   bench.stays_open("a1 a3 a4")
   expect bench.deliver("a4").outcome == found(version(2), ["a1", "a3", "a4"])
+}
+
+test "a read that falls short in both clusters fails at once, but still fetches and repairs" {
+  var bench = holding([1, 2, 1, 3])
+  _ = bench.read_on_move(replacing(), :all)
+  bench.stays_open("a1")
+  expect asks(bench.deliver("a2")) == [("a2", :send_record)]
+  expect bench.refuse("a2").outcome is none
+  bench.stays_open("a3")
+
+  step = bench.deliver("a4")
+  shortfalls = [short(2, of: 3, side: :old_cluster), short(2, of: 3, side: :new_cluster)]
+  expect step.outcome == failed(shortfalls, ["a1", "a3"])
+  expect asks(step) == [("a4", :send_record)]
+  expect asks(bench.deliver("a4")) == [("a1", :store(version(3))), ("a3", :store(version(3)))]
 }
 
 test "a local read asks the replicas of both clusters in its zone, and no others" {

@@ -56,6 +56,18 @@ test "a repeated fingerprint isn't taken for a confirmed repair" {
   expect again.outcome is none and again.messages.is_empty()
 }
 
+test "a failure of a repeated message counts against a repair, and can fail the read" {
+  var bench = holding([2, 1, 0])
+  start = bench.read(:quorum)
+  expect bench.refuse("a3").outcome is none
+  bench.stays_open("a1")
+  expect asks(bench.deliver("a2")) == [("a2", :store(version(2)))]
+
+  step = bench.receive(start.messages[1].reply(:failed))
+  expect step.outcome == failed([short(1, of: 2)], ["a1"]) and step.is_finished
+  expect bench.deliver("a2").outcome is none
+}
+
 test "a stale replica that answers after the outcome is still repaired" {
   var bench = holding([2, 2, each(0, 1)])
   _ = bench.read(:quorum)

@@ -1,5 +1,5 @@
-import quorum { Record }
-import ./helpers { Bench, failed, short, written }
+import quorum { Record, Step }
+import ./helpers { Bench, failed, found, holding, short, version, written }
 
 test "a write goes to every replica, and succeeds as soon as the level is met" {
   var bench = Bench("a1 a2 b1")
@@ -93,6 +93,29 @@ test "a write that loses to several versions names the newest, whenever it was r
   _ = bench.write(Record(1, "x"), :all)
   for name in ["a1", "a2"] { _ = bench.deliver(name) }
   expect bench.deliver("a3").outcome?.verdict == :superseded(Record(9, "new").fingerprint)
+}
+
+test "a superseded write can still be read, by a read that misses the newer record" {
+  var bench = holding([5, 0, 0])
+  _ = bench.write(version(2), :quorum)
+  bench.stays_open("a1")
+  outcome = bench.deliver("a2").outcome
+  expect outcome?.verdict == :superseded(version(5).fingerprint)
+  expect outcome?.confirmed == ["a1", "a2"]
+  expect bench.deliver("a3").is_finished
+
+  _ = bench.read(:quorum)
+  expect bench.refuse("a1").outcome is none
+  bench.stays_open("a2 a3")
+  expect bench.deliver("a2").outcome == found(version(2), ["a2", "a3"])
+}
+
+test "a newer version that's only shown after the outcome just finishes the write" {
+  var bench = holding([5, 0, 0])
+  request = bench.write(version(2), :quorum).request
+  bench.stays_open("a2")
+  expect bench.deliver("a3").outcome == written(["a2", "a3"])
+  expect bench.deliver("a1") == Step { request, is_finished: true }
 }
 
 test "a level that can't be met starts nothing" {
