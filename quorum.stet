@@ -9,6 +9,7 @@ import ./levels
 import ./messages
 import ./moves
 import ./operations { Operation }
+import ./quotas
 import ./reads { Read }
 import ./records
 import ./replicas
@@ -27,7 +28,7 @@ pub type MoveError = moves.MoveError
 pub type Level = levels.Level
 pub type Need = levels.Need
 pub type LevelError = levels.LevelError
-pub type Shortfall = ballots.Shortfall
+pub type Shortfall = quotas.Shortfall
 pub type Side = moves.Side
 
 pub type Record = records.Record

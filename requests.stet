@@ -1,8 +1,9 @@
 // What reads and writes have in common: whom they ask, which replies are theirs, and how they end.
-import ./ballots { Ballot, Shortfall, includes_all }
+import ./ballots { Ballot, includes_all }
 import ./hints { Hint }
 import ./levels { Level }
 import ./messages { Ask, Message, Reply, RequestId }
+import ./quotas { Shortfall }
 import ./records { Fingerprint, Record, is_older }
 import ./scopes { Scope }
 
@@ -88,11 +89,7 @@ pub fn Request.message(self, at: Int, take ask: Ask) -> Message {
 // Returns the position of the replica that sent the reply, or none if it isn't about this request.
 pub fn Request.hear(edit self, reply: Reply) -> Int? {
   @heard = proof_only(@heard + [reply])
-  if reply.request == @id and reply.key == @key {
-    @ballot.cluster.position(reply.from)
-  } else {
-    none
-  }
+  if reply.request == @id and reply.key == @key { @ballot.position(reply.from) } else { none }
 }
 
 // Returns the outcome, the first time that there is one. That's `success` once the confirmed

@@ -1,7 +1,7 @@
 // What a request is made on, and what its level means there.
 import ./clusters { Cluster, Replica }
 import ./levels { Level }
-import ./moves { Move }
+import ./moves { Move, Side }
 
 // A handover is a read on a move that needs every joiner too.
 pub type Scope = cluster(Cluster) | move(Move) | handover(Move)
@@ -11,6 +11,32 @@ pub fn Scope.everyone(self) -> Cluster {
   match self {
     :cluster(cluster) => cluster
     :move(move) | :handover(move) => move.everyone
+  }
+}
+
+pub fn Scope.replicas(self) -> [Replica] {
+  match self {
+    :cluster(cluster) => cluster.replicas()
+    :move(move) | :handover(move) => move.replicas()
+  }
+}
+
+// Whether the replica at this position is among that side's `members`.
+pub fn Scope.is_on(self, side: Side?, at: Int) -> Bool {
+  require 0 <= at < @replicas().size
+  claim result == @members(side).has(@replicas()[at])
+
+  match self {
+    :move(move) | :handover(move) if side is some(named) => move.is_on(named, at)
+    else => true
+  }
+}
+
+// The replicas on one side of a move, or all of a cluster's, which has no sides.
+pub spec fn Scope.members(self, side: Side?) -> [Replica] {
+  match self {
+    :move(move) | :handover(move) if side is some(named) => move.members(named)
+    else => @replicas()
   }
 }
 
@@ -50,13 +76,13 @@ spec fn is_met_in_both(level: Level, names: [Text], move: Move) -> Bool {
 
 // A level that's accepted is met once all of the replicas have confirmed, and not before one has.
 pub proof fn everyone_is_enough(scope: Scope, level: Level) {
-  spec names = scope.everyone().replicas().map(replica => replica.name)
+  spec names = scope.replicas().map(replica => replica.name)
 
   require scope.accepts(level)
 
   claim scope.is_met_by(level, names) and not scope.is_met_by(level, [])
 
-  prove every replica in scope.everyone().replicas() { names.has(replica.name) }
+  prove every replica in scope.replicas() { names.has(replica.name) }
   match scope {
     :cluster(cluster) => all_are_enough(level, names, cluster)
     :move(move) | :handover(move) => {
