@@ -50,17 +50,7 @@ pub inline fn Ballot.is_met(self, votes: [Bool]) -> Bool {
   claim result == @is_met_by(@voters(votes))
   claim if not result { @needs_more_than(votes) }
 
-  spec voters = @voters(votes)
-  prove every names: List<Text> {
-    if @is_met_by(names) and not @is_met_by(voters) {
-      any replica in @replicas() {
-        names.has(replica.name) and @reaches(replica) and not voters.has(replica.name)
-      }
-    }
-  } by {
-    one_is_missing(self, names, voters)
-  }
-
+  proof too_few_need_more(self, votes)
   proof votes_meet_quotas(self, votes)
   @quotas.all(quota => quota.is_met(votes))
 }
@@ -110,34 +100,33 @@ pub fn Ballot.top_up(self, take votes: List<Bool>, candidates: [Bool]) -> List<B
   votes
 }
 
-// The needs that aren't met by these votes, or by any one of the alternatives to them. Each has the
-// greatest of those counts.
-pub fn Ballot.shortfalls(self, votes: [Bool], alternatives: [List<Bool>] = []) -> List<Shortfall> {
-  require votes.size == @replicas().size
-  proved require every other in alternatives { other.size == votes.size }
+// The needs that no prospect meets. A prospect is one way that the request could still end, with a
+// true vote for each replica that would then confirm. A write has one, and a read may have several.
+pub fn Ballot.shortfalls(self, prospects: [List<Bool>]) -> List<Shortfall> {
+  proved require every votes in prospects { votes.size == @replicas().size }
+  claim every votes in prospects { result.is_empty() or @needs_more_than(votes) } by {
+    votes_meet_quotas(self, votes)
+    too_few_need_more(self, votes)
+  }
+
   claim every more: List<Bool> {
-    if result.is_empty() and includes_all(more, votes, alternatives) { @is_met_by(@voters(more)) }
-  }
-
-  var shortfalls = List<Shortfall>()
-  spec choices = alternatives + [votes]
-  for done, quota in @quotas {
-    invariant if shortfalls.is_empty() {
-      every met in @quotas[..done] {
-        any chosen in choices { met.is_filled_by(chosen) }
-      }
-    }
-
-    if quota.shortfall(votes, alternatives) is some(short) { shortfalls.push(short) }
-  }
-
-  prove every more: List<Bool> {
-    if shortfalls.is_empty() and includes_all(more, votes, alternatives) {
+    if result.is_empty()
+        and more.size == @replicas().size
+        and every votes in prospects { includes(more, votes) } {
       @is_met_by(@voters(more))
     }
   } by {
     prove every quota in @quotas { quota.is_filled_by(more) }
     votes_meet_quotas(self, more)
+  }
+
+  var shortfalls = List<Shortfall>()
+  for done, quota in @quotas {
+    invariant shortfalls.is_empty() == every met in @quotas[..done] {
+      any votes in prospects { met.is_filled_by(votes) }
+    }
+
+    if quota.shortfall(prospects) is some(short) { shortfalls.push(short) }
   }
 
   shortfalls
@@ -161,11 +150,6 @@ pub fn Ballot.voters(self, votes: [Bool]) -> List<Text> {
   }
 
   names
-}
-
-// Whether `more` has each vote that's true in `votes`, or in any of the alternatives.
-pub spec fn includes_all(more: [Bool], votes: [Bool], alternatives: [List<Bool>]) -> Bool {
-  includes(more, votes) and every other in alternatives { includes(more, other) }
 }
 
 pub spec fn Ballot.is_met_by(self, names: [Text]) -> Bool {
@@ -192,6 +176,32 @@ pub spec fn Ballot.needs_more_than(self, votes: [Bool]) -> Bool {
         names.has(replica.name) and @reaches(replica) and votes.get(at) == false
       }
     }
+  }
+}
+
+pub proof fn more_votes_meet(ballot: Ballot, votes: [Bool], more: [Bool]) {
+  require votes.size == ballot.replicas().size and more.size == votes.size
+  claim if includes(more, votes) and ballot.is_met_by(ballot.voters(votes)) {
+    ballot.is_met_by(ballot.voters(more))
+  }
+
+  votes_meet_quotas(ballot, votes)
+  votes_meet_quotas(ballot, more)
+}
+
+proof fn too_few_need_more(ballot: Ballot, votes: [Bool]) {
+  require votes.size == ballot.replicas().size
+  claim ballot.is_met_by(ballot.voters(votes)) or ballot.needs_more_than(votes)
+
+  voters = ballot.voters(votes)
+  prove every names: List<Text> {
+    if ballot.is_met_by(names) and not ballot.is_met_by(voters) {
+      any replica in ballot.replicas() {
+        names.has(replica.name) and ballot.reaches(replica) and not voters.has(replica.name)
+      }
+    }
+  } by {
+    one_is_missing(ballot, names, voters)
   }
 }
 

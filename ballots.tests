@@ -20,9 +20,9 @@ test "every level is met by just the votes that it describes" {
 }
 
 test "a full zone doesn't make up for a short one" {
-  votes = [true, true, true, false, true, false]
+  votes: List<Bool> = [true, true, true, false, true, false]
   expect ballot(:each_quorum).voters(votes) == ["a1", "a2", "a3", "b2"]
-  expect ballot(:each_quorum).shortfalls(votes)
+  expect ballot(:each_quorum).shortfalls([votes])
     == [short(1, of: 2, zone: "b"), short(0, of: 1, zone: "c")]
 }
 

@@ -123,25 +123,18 @@ pub fn Quota.top_up(self, edit votes: [Bool], candidates: [Bool]) {
   }
 }
 
-// Returns none if these votes, or any one of the alternatives to them, meet the quota.
-pub fn Quota.shortfall(self, votes: [Bool], alternatives: [List<Bool>]) -> Shortfall? {
-  proved require votes.size == @counted.size
-  proved require every other in alternatives { other.size == @counted.size }
-  claim if result is none {
-    @is_filled_by(votes) or any other in alternatives { @is_filled_by(other) }
+// Returns none if any of the prospects meets the quota, or else how near the best one comes.
+pub fn Quota.shortfall(self, prospects: [List<Bool>]) -> Shortfall? {
+  proved require every votes in prospects { votes.size == @counted.size }
+  claim (result is none) == any votes in prospects { @is_filled_by(votes) }
+
+  var available = 0
+  for votes in prospects {
+    count = @count(votes)
+    if count >= @need.count { return none }
+    available = max(available, count)
   }
 
-  var available = @count(votes)
-  for other in alternatives {
-    invariant available < @need.count
-      or @is_filled_by(votes)
-      or any chosen in alternatives { @is_filled_by(chosen) }
-
-    if available >= @need.count { return none }
-    available = max(available, @count(other))
-  }
-
-  if available >= @need.count { return none }
   Shortfall { need: @need, available, side: @side }
 }
 

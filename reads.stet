@@ -4,11 +4,13 @@
 // also reaches and needs every joiner. A lean read only asks as many replicas as it needs.
 part reads/peers, reads/failures, reads/spares, reads/promises, reads/bookkeeping
 
+import ./ballots { more_votes_meet }
 import ./clusters { Replica }
 import ./messages { Answer, Ask, Message, Reply }
 import ./progress { Progress, Standing }
+import ./quotas { Shortfall }
 import ./records { Fingerprint, Record, is_older }
-import ./requests { Outcome, Request, Step, Verdict }
+import ./requests { Outcome, Request, Step }
 
 pub type Read {
   pub readonly request: Request,
@@ -196,7 +198,7 @@ fn Read.next_step(edit self) -> Step {
   }
 }
 
-// Returns the outcome, if it's due. A spare counts as a replica that could still confirm.
+// Returns the outcome, if it's due.
 inline fn Read.conclude(edit self, has_newest: Bool) -> Outcome? {
   proved require @peers.any(peer => peer.is_awaited()) or (has_newest and @is_settled())
   claim identical(self, Read { ..old self, request: @request })
@@ -213,12 +215,17 @@ inline fn Read.conclude(edit self, has_newest: Bool) -> Outcome? {
     @request.ballot.needs_more_than(@peers.map(peer => peer.status is not :absent))
   }
 
+  if @request.has_outcome { return none }
+
   best = @best?.fingerprint
   confirmed = @peers.map(peer => peer.confirms(best))
-  present = @peers.map(peer => peer.status is not :absent)
-  alternatives = if @request.has_outcome { [] } else { @alternatives_to(present) }
-  success: Verdict? = if has_newest { Verdict.read(@best) } else { none }
-  @request.conclude(confirmed, present, success, alternatives)
+  if has_newest and @request.ballot.is_met(confirmed) {
+    return @request.conclude(:read(@best), confirmed)
+  }
+
+  shortfalls = @shortfalls()
+  if shortfalls.is_empty() { return none }
+  @request.conclude(:failed(shortfalls), confirmed)
 }
 
 // Asks the replica with the newest fingerprint for its record, unless a record is on its way.

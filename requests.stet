@@ -1,5 +1,5 @@
 // What reads and writes have in common: whom they ask, which replies are theirs, and how they end.
-import ./ballots { Ballot, includes_all }
+import ./ballots { Ballot }
 import ./hints { Hint }
 import ./levels { Level }
 import ./messages { Ask, Message, Reply, RequestId }
@@ -92,44 +92,14 @@ pub fn Request.hear(edit self, reply: Reply) -> Int? {
   if reply.request == @id and reply.key == @key { @ballot.position(reply.from) } else { none }
 }
 
-// Returns the outcome, the first time that there is one. That's `success` once the confirmed
-// replicas meet the level, or a failure once even those that might still confirm would be too few.
-// Where they depend on a read's record, a need has to fall short in each of the `alternatives` too.
-pub fn Request.conclude(
-  edit self,
-  confirmed: [Bool],
-  possible: [Bool],
-  take success: Verdict?,
-  alternatives: [List<Bool>] = [],
-) -> Outcome? {
-  require confirmed.size == @size() and possible.size == @size()
-  proved require every other in alternatives { other.size == @size() }
-  claim @continues(old self, [])
-  claim @has_outcome == (old @has_outcome or result is not none)
-  claim if old @has_outcome { result is none }
-  claim if success is not none and includes_all(confirmed, possible, alternatives) { @has_outcome }
-  claim if success is not none and not @has_outcome { @ballot.needs_more_than(confirmed) }
-  claim if result is some(outcome) { outcome.confirmed == @ballot.voters(confirmed) }
-  claim if result is some(outcome) and outcome.is_success() {
-    outcome.verdict == old success and @is_met_by(outcome.confirmed)
-  }
-
-  claim if result is some(outcome)
-      and not outcome.is_success()
-      and old success is not some(:failed(_)) {
-    @ballot.needs_more_than(possible)
-  }
-
-  if @has_outcome { return none }
-  verdict = if success is some(earned) and @ballot.is_met(confirmed) {
-    earned
-  } else if not @ballot.is_met(possible) {
-    shortfalls = @ballot.shortfalls(possible, alternatives)
-    if shortfalls.is_empty() { return none }
-    Verdict.failed(shortfalls)
-  } else {
-    return none
-  }
+// Gives the request its one outcome, which can only be a success if `confirmed` meets the level.
+pub fn Request.conclude(edit self, take verdict: Verdict, confirmed: [Bool]) -> Outcome {
+  require confirmed.size == @size()
+  proved require not @has_outcome
+  proved require verdict is :failed(_) or @ballot.is_met_by(@ballot.voters(confirmed))
+  claim @continues(old self, []) and @has_outcome
+  claim result.verdict == old verdict and result.confirmed == @ballot.voters(confirmed)
+  claim if result.is_success() { @is_met_by(result.confirmed) }
 
   @has_outcome = true
   Outcome { verdict, confirmed: @ballot.voters(confirmed) }

@@ -90,15 +90,23 @@ fn Write.next_step(edit self, take hints: List<Hint>) -> Step {
     @request.ballot.needs_more_than(@statuses.map(status => status is not :missed))
   }
 
+  outcome = @conclude()
+  Step { request: @request.id, outcome, hints, is_finished: not @statuses.has(:waiting) }
+}
+
+// Returns the outcome, if it's due. A write fails once too many replicas have missed it.
+fn Write.conclude(edit self) -> Outcome? {
+  if @request.has_outcome { return none }
+
   confirmed = @statuses.map(status => status is :confirmed)
-  possible = @statuses.map(status => status is not :missed)
-  success: Verdict = if @newer is some(newer) { :superseded(newer) } else { :written }
-  Step {
-    request: @request.id,
-    outcome: @request.conclude(confirmed, possible, success),
-    hints,
-    is_finished: not @statuses.has(:waiting),
+  if @request.ballot.is_met(confirmed) {
+    success: Verdict = if @newer is some(newer) { :superseded(newer) } else { :written }
+    return @request.conclude(success, confirmed)
   }
+
+  shortfalls = @request.ballot.shortfalls([@statuses.map(status => status is not :missed)])
+  if shortfalls.is_empty() { return none }
+  @request.conclude(:failed(shortfalls), confirmed)
 }
 
 // Whether the step just asks each replica, in order, to store this write's record.

@@ -25,6 +25,11 @@ spec fn Read.is_settled(self) -> Bool {
   }
 }
 
+// Whether the read is settled, and has nobody left to wait for or to ask.
+spec fn Read.has_run_out(self) -> Bool {
+  @is_settled() and not @peers.any(peer => peer.is_awaited() or peer.status is :spare)
+}
+
 // Whether the read has only sent messages since `earlier`, and has learned nothing.
 spec fn Read.has_same_knowledge(self, earlier: Read) -> Bool {
   identical(@request, earlier.request)

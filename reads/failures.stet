@@ -1,21 +1,33 @@
-// When a read fails.
+// When a read fails. It must never fail while it could still succeed, so this counts everyone who
+// might yet confirm, spares included. spares.stet says why it doesn't count in the same way.
 part of reads
 
-// The present replicas could all confirm a new enough record. If they're too few, absent ones can
-// only help by a record that they vouched for, which may rule out others. So this lists who could
-// confirm each such record, if the read has it or may yet be sent it. Of the latter, an absent
-// replica's newest is the only one worth trying, since it rules out the fewest.
-fn Read.alternatives_to(self, present: [Bool]) -> List<List<Bool>> {
-  proved require present.size == @peers.size
-  claim every votes in result { votes.size == @peers.size }
-  claim if @is_settled() and not @peers.any(peer => peer.is_awaited() or peer.status is :spare) {
-    every votes in result {
-      votes == @peers.map(peer => peer.confirms(@best?.fingerprint))
-    }
+// The needs that are out of reach whichever record the read ends with. It fails if there are any.
+fn Read.shortfalls(self) -> List<Shortfall> {
+  spec confirmed = @peers.map(peer => peer.confirms(@best?.fingerprint))
+  claim result.is_empty()
+    or @request.ballot.needs_more_than(@peers.map(peer => peer.status is not :absent))
+  claim if result.is_empty() and @has_run_out() {
+    @request.ballot.is_met_by(@request.ballot.voters(confirmed))
   }
 
+  // The replicas that are present could all confirm a new enough record.
+  present = @peers.map(peer => peer.status is not :absent)
   has_vouchers = @peers.any(peer => peer.status is :absent and peer.report is not none)
-  if not has_vouchers or @request.ballot.is_met(present) { return [] }
+  if not has_vouchers { return @request.ballot.shortfalls([present]) }
+  proof more_votes_meet(@request.ballot, present, confirmed)
+  if @request.ballot.is_met(present) { return [] }
+
+  // An absent one can only help by a record that it vouched for, which may rule out others.
+  var prospects = @possible_records().map(record => @peers.map(peer => peer.could_confirm(record)))
+  prospects.push(present)
+  @request.ballot.shortfalls(prospects)
+}
+
+// The record that the read has, and the newer ones that absent replicas vouched for and that it may
+// yet be sent. Each one's newest is the only one worth trying, since it rules out the fewest.
+fn Read.possible_records(self) -> List<Fingerprint?> {
+  claim if @has_run_out() { result == [@best?.fingerprint] }
 
   best = @best?.fingerprint
   var records: List<Fingerprint?> = [best]
@@ -28,7 +40,7 @@ fn Read.alternatives_to(self, present: [Bool]) -> List<List<Bool>> {
     }
   }
 
-  records.map(record => @peers.map(peer => peer.could_confirm(record)))
+  records
 }
 
 // Whether the replica confirms this record, or could by answering or being repaired. What one said
