@@ -79,6 +79,12 @@ spec fn Peer.is_done_with(self, ask: Ask, best: Fingerprint?) -> Bool {
   }
 }
 
+// Whether each position is that of a different spare.
+spec fn Read.are_spares(self, positions: [Int]) -> Bool {
+  positions.all_distinct(at => at)
+    and every at in positions { 0 <= at < @peers.size and @peers[at].status is :spare }
+}
+
 spec fn Read.is_unasked(self, name: Text) -> Bool {
   any at, replica in @request.ballot.replicas() {
     replica.name == name and @peers[at].status is :spare

@@ -1,4 +1,10 @@
 // Which spares a lean read asks.
+//
+// failures.stet asks who could confirm at best, and this asks whom the read can rely on for now. A
+// failure is final and reports its counts, so it includes the spares, and tries each record apart.
+// Here the spares are left out, since they're what is being chosen. And one rough count for all
+// records will do: it's made again at each step, so hoping too much only puts off asking a spare.
+// Using either count for the other's job would change when a read fails, or whom it asks.
 part of reads
 
 // Asks for the fingerprints of the spares that the read now needs, which is usually none.
@@ -17,47 +23,72 @@ fn Read.ask_spares(edit self) -> List<Message> {
 
   needed = @needed_spares()
   var messages = List<Message>()
-  for at in 0..@peers.size {
-    invariant every later in at..@peers.size { @peers[later] == (old @peers)[later] }
-
-    if @peers[at].status is :spare and needed[at] {
-      prove not (old self).is_done_with(@request.message(at, :send_fingerprint))
-      @peers[at].status = :awaiting_fingerprint
-      messages.push(@request.message(at, :send_fingerprint))
+  for done, at in needed {
+    invariant every other, peer in @peers {
+      peer == (old @peers)[other] or needed[..done].has(other)
     }
+
+    invariant messages.size == done
+      and every i, message in messages { message == @request.message(needed[i], :send_fingerprint) }
+
+    prove not (old self).is_done_with(@request.message(at, :send_fingerprint))
+    @peers[at].status = :awaiting_fingerprint
+    messages.push(@request.message(at, :send_fingerprint))
   }
 
   messages
 }
 
-// Has a true vote for each spare that makes up for the replicas that can no longer confirm.
-fn Read.needed_spares(self) -> List<Bool> {
+// The positions of the spares to ask now. There are two reasons to ask one.
+fn Read.needed_spares(self) -> List<Int> {
   proved require @is_lean and @is_short_if_idle()
-  spec is_any_needed = any at, peer in @peers { peer.status is :spare and result.get(at) == true }
-  claim result.size == @peers.size
-  claim if is_any_needed { @has_lost_a_pick() }
+  claim @are_spares(result)
+  claim result.is_empty() or @has_lost_a_pick()
   claim if @peers.any(peer => peer.status is :spare) {
-    is_any_needed or @peers.any(peer => peer.is_awaited())
+    not result.is_empty() or @peers.any(peer => peer.is_awaited())
   }
+
+  stand_ins = @stand_ins()
+  if stand_ins.is_empty() { @next_to_search() } else { stand_ins }
+}
+
+// The spares that make up for the replicas that can no longer confirm.
+fn Read.stand_ins(self) -> List<Int> {
+  proved require @is_lean
+  claim @are_spares(result)
+  claim result.is_empty() or @has_lost_a_pick()
 
   best = @best?.fingerprint
   may_get_newer = @peers.any(peer => peer.status is :awaiting_fingerprint | :awaiting_record(_))
   hopeful = @peers.map(peer => peer.is_hopeful(best, may_get_newer))
-  spares = @peers.map(peer => peer.status is :spare)
-  var needed = @request.ballot.top_up(hopeful, spares)
   prove if @request.ballot.needs_more_than(hopeful) { @has_lost_a_pick() } by {
     a_pick_is_lost(self, hopeful)
   }
 
-  // The level may hang on a replica that reported a newer record and dropped out. Any spare could
-  // have that record, even one that counts toward no unmet need.
-  if needed == hopeful
-      and not @peers.any(peer => peer.is_awaited())
-      and spares.find(true) is some(at) {
-    needed[at] = true
+  spares = @peers.map(peer => peer.status is :spare)
+  topped_up = @request.ballot.top_up(hopeful, spares)
+  var positions = List<Int>()
+  for at, is_spare in spares {
+    invariant @are_spares(positions) and every done in positions { done < at and topped_up[done] }
+
+    if is_spare and topped_up[at] { positions.push(at) }
   }
 
-  needed
+  positions
+}
+
+// A read with no stand-in to ask and nobody to wait for hangs on a replica that reported a newer
+// record and dropped out. Any spare could have that record, even one that counts toward no unmet
+// need, so the read searches them one at a time.
+fn Read.next_to_search(self) -> List<Int> {
+  proved require @is_lean and @is_short_if_idle()
+  claim @are_spares(result)
+  claim result.is_empty() or @has_lost_a_pick()
+
+  if @peers.any(peer => peer.is_awaited()) { return [] }
+  proof a_pick_is_lost(self, @peers.map(peer => peer.status is :idle))
+  at = @peers.find_where(peer => peer.status is :spare) else return []
+  [at]
 }
 
 // Whether a lean read has asked the replica, and needs no spare in its place yet. If it dropped out
