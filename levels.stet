@@ -75,6 +75,9 @@ pub fn Level.needs(self, cluster: Cluster) -> List<Need> fails LevelError {
 
   replicas = cluster.replicas()
   needs = @unchecked_needs(replicas)
+
+  // These are worked out from the cluster, so it always has enough replicas for them.
+  if self is :one | :quorum | :all | :each_quorum { return needs }
   if needs.is_empty() or needs.any(need => need.count < 1) { fail :needs_nobody }
   for need in needs {
     if replicas.count(replica => need.covers(replica)) < need.count { fail :too_few_replicas(need) }

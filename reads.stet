@@ -65,6 +65,7 @@ pub fn Read.start(take request: Request, is_lean: Bool) -> (Read, Step) {
   spec names = if is_lean { request.ballot.voters(picked) } else { [] }
   var peers = List<Peer>(), messages = List<Message>()
   peers.reserve(request.size())
+  if not is_lean { messages.reserve(request.size()) }
   for at in 0..request.size() {
     // Without this, the proof takes most of a minute to find.
     invariant is_opening(messages, request, request.ballot.replicas()[..at], is_lean, names)
@@ -130,6 +131,10 @@ pub fn Read.receive(edit self, reply: Reply) -> Step {
     peer.status is not :absent or (old self).progress().loses(at, [reply])
   }
 
+  prove every at, replica in @request.ballot.replicas() {
+    @peers[at].status is not :spare or (old self).has_left_alone(replica.name, [reply])
+  }
+
   @next_step()
 }
 
@@ -140,10 +145,19 @@ pub fn Read.time_out(edit self) -> Step {
   claim (old self).progress().fails_fairly([], result)
   claim if result.is_finished { (old self).is_repaired_by([]) }
 
-  @peers = @peers.map(peer => peer.after(:failed))
+  for edit peer in @peers { peer = peer.after(:failed) }
+  prove @peers == (old @peers).map(peer => peer.after(:failed))
   prove every peer in @peers { not peer.is_awaited() }
   prove @present_count() + (old @peers).count(peer => peer.is_awaited())
     == (old self).present_count()
+  prove every at, peer in @peers {
+    peer.status is not :absent or (old self).progress().loses(at, [])
+  }
+
+  prove every at, replica in @request.ballot.replicas() {
+    @peers[at].status is not :spare or (old self).has_left_alone(replica.name, [])
+  }
+
   @next_step()
 }
 

@@ -64,6 +64,7 @@ pub fn Write.time_out(edit self) -> Step {
   claim result.is_finished
 
   var hints = List<Hint>()
+  hints.reserve(@statuses.count(status => status is :waiting))
   for at in 0..@statuses.size {
     invariant every done in 0..at {
       not @awaits(done) and if (old self).awaits(done) { @has_hint_in(hints, done) }

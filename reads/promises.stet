@@ -161,10 +161,14 @@ pub spec fn Read.is_repaired_by(self, replies: [Reply]) -> Bool {
   every at, replica in @request.ballot.replicas() {
     @progress().loses(at, replies)
       or has_caught_up(replica.name, @request, @request.heard + replies)
-      or (@is_lean
-        and not @sent.any(message => message.to == replica.name)
-        and is_unheard(replica.name, @request, @request.heard + replies))
+      or @has_left_alone(replica.name, replies)
   }
+}
+
+spec fn Read.has_left_alone(self, name: Text, replies: [Reply]) -> Bool {
+  @is_lean
+    and not @sent.any(message => message.to == name)
+    and is_unheard(name, @request, @request.heard + replies)
 }
 
 // Whether the replica has said that it holds every record that the request was sent, or a newer
