@@ -140,9 +140,7 @@ pub fn Ballot.voters(self, votes: [Bool]) -> List<Text> {
     any replica in @replicas() { replica.name == name }
   }
 
-  claim every j in 0..result.size {
-    every i in 0..j { result[i] != result[j] }
-  }
+  claim result.all_distinct(name => name)
 
   var names = List<Text>()
   for at, replica in @replicas() {

@@ -47,7 +47,5 @@ internal fn Cluster.position(self, name: Str) -> Int? {
 }
 
 pub spec fn has_distinct_names(replicas: [Replica]) -> Bool {
-  every j in 0..replicas.size {
-    every i in 0..j { replicas[i].name != replicas[j].name }
-  }
+  replicas.all_distinct(replica => replica.name)
 }

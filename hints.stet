@@ -161,9 +161,7 @@ pub spec fn Hints.is_batch(self, messages: [Message], to: Text, limit: Int) -> B
     and (every message in messages {
       message.to == to and message.ask is :store(record) and @get(to, message.key) == record
     })
-    and (every j in 0..messages.size {
-      every i in 0..j { messages[i].key != messages[j].key }
-    })
+    and messages.all_distinct(message => message.key)
     and if limit >= @count(to) {
       every key: List<u8> {
         @get(to, key) is none or any message in messages { message.key == key }

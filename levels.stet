@@ -176,3 +176,15 @@ pub spec fn is_majority_in(zone: Text, names: [Text], replicas: [Replica]) -> Bo
 pub spec fn Need.is_met_by(self, names: [Text], cluster: Cluster) -> Bool {
   cluster.replicas().count(replica => @covers(replica) and names.has(replica.name)) >= @count
 }
+
+// A level that's accepted is met once every replica has confirmed, and never before one has.
+pub proof fn accepted_level_is_fair(level: Level, cluster: Cluster, names: [Text]) {
+  require level.suits(cluster)
+  claim if every replica in cluster.replicas() { names.has(replica.name) } {
+    level.is_met_by(names, cluster)
+  }
+
+  claim if level.is_met_by(names, cluster) {
+    any replica in cluster.replicas() { names.has(replica.name) }
+  }
+}

@@ -49,9 +49,7 @@ spec fn zones_of(replicas: [Replica]) -> [Text] {
     any replica in replicas { replica.zone == zone }
   }
 
-  claim every j in 0..result.size {
-    every i in 0..j { result[i] != result[j] }
-  }
+  claim result.all_distinct(zone => zone)
 
   last = replicas.last() else return []
   zones = zones_of(replicas[..replicas.size - 1])
@@ -151,9 +149,7 @@ proof fn needs_its_fewest(level: Level, names: [Text], cluster: Cluster) {
 }
 
 proof fn zones_add_up(zones: [Text], replicas: [Replica], is_counted: fn(Replica) -> Bool) {
-  require every j in 0..zones.size {
-    every i in 0..j { zones[i] != zones[j] }
-  }
+  require zones.all_distinct(zone => zone)
 
   claim zones.sum(zone => replicas.count(replica => replica.zone == zone and is_counted(replica)))
     == replicas.count(replica => zones.has(replica.zone) and is_counted(replica))

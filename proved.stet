@@ -1,9 +1,8 @@
 // Laws that span several calls, above all that a read never goes back in time. This file is only
 // here for its proofs, and the package's users can't import it.
 import bytes
-import ./clusters { Cluster, Replica }
+import ./clusters { Replica }
 import ./hints { Hint }
-import ./levels { Level }
 import ./messages { Message, Reply }
 import ./moves { Move }
 import ./overlap { levels_overlap, order_is_ignored, voters_overlap }
@@ -27,18 +26,6 @@ pub proof fn encodings_read_back(
   claim bytes.try_decode<Hint>(bytes.encode(hint)) == hint
   claim bytes.try_decode<Record>(bytes.encode(record)) == record
   claim bytes.try_decode<Fingerprint>(bytes.encode(fingerprint)) == fingerprint
-}
-
-// A level that's accepted is met once every replica has confirmed, and never before one has.
-pub proof fn accepted_level_is_fair(level: Level, cluster: Cluster, names: [Text]) {
-  require level.suits(cluster)
-  claim if every replica in cluster.replicas() { names.has(replica.name) } {
-    level.is_met_by(names, cluster)
-  }
-
-  claim if level.is_met_by(names, cluster) {
-    any replica in cluster.replicas() { names.has(replica.name) }
-  }
 }
 
 // Delivering a replica's hints gives it every write that it missed, and leaves it none.

@@ -127,9 +127,7 @@ pub spec fn Request.is_met_by(self, names: [Text]) -> Bool {
     and (every name in names {
       any replica in @ballot.replicas() { replica.name == name }
     })
-    and every j in 0..names.size {
-      every i in 0..j { names[i] != names[j] }
-    }
+    and names.all_distinct(name => name)
 }
 
 // Whether the message carries this request's id and key.

@@ -1,6 +1,6 @@
 // What a request is made on, and what its level means there.
 import ./clusters { Cluster, Replica }
-import ./levels { Level }
+import ./levels { Level, accepted_level_is_fair }
 import ./moves { Move, Side }
 
 // A handover is a read on a move that needs every joiner too.
@@ -83,17 +83,10 @@ pub proof fn everyone_is_enough(scope: Scope, level: Level) {
   claim scope.is_met_by(level, names) and not scope.is_met_by(level, [])
 
   prove every replica in scope.replicas() { names.has(replica.name) }
-  match scope {
-    :cluster(cluster) => all_are_enough(level, names, cluster)
-    :move(move) | :handover(move) => {
-      // A move lists all of the replicas of each cluster.
-      all_are_enough(level, names, move.old_cluster)
-      all_are_enough(level, names, move.new_cluster)
-    }
+  prove every cluster in scope.clusters() {
+    level.is_met_by(names, cluster) and not level.is_met_by([], cluster)
+  } by {
+    accepted_level_is_fair(level, cluster, names)
+    accepted_level_is_fair(level, cluster, [])
   }
-}
-
-proof fn all_are_enough(level: Level, names: [Text], cluster: Cluster) {
-  require level.suits(cluster) and every replica in cluster.replicas() { names.has(replica.name) }
-  claim level.is_met_by(names, cluster) and not level.is_met_by([], cluster)
 }

@@ -44,9 +44,8 @@ pub spec fn Read.follows(self, earlier: Read, replies: [Reply], step: Step) -> B
 
 // Whether the messages are each for a different replica, and none has been sent before.
 pub spec fn are_unsent(messages: [Message], sent: [Message]) -> Bool {
-  every j, message in messages {
-    not sent.has(message) and every i in 0..j { messages[i].to != message.to }
-  }
+  messages.all_distinct(message => message.to)
+    and every message in messages { not sent.has(message) }
 }
 
 pub spec fn Read.opens_with(self, step: Step) -> Bool {
