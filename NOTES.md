@@ -17,18 +17,20 @@ They hold on a cluster, on a move, for handovers and for lean reads.
 
 ### Levels and outcomes
 - A zone that's named twice in `:per_zone` needs the greater of its counts, and not their sum.
-- If both of a move's clusters would refuse a level, the error is the old cluster's.
-- Opening messages and outcomes follow the cluster's or move's order. A replica that's in both of a move's clusters is asked once and listed once.
-- The joiners' shortfall needs all of them, in no particular zone.
+- On a move, a level is refused if either cluster would refuse it, with the old cluster's error if both would.
+- Opening messages and outcomes follow the cluster's order. A move's order is the old cluster's, and then the joiners as the new one lists them. A replica that's in both clusters counts in both, but is asked once and listed once.
+- A shortfall's `side` is none on a cluster. On a move it's `:old_cluster`, `:new_cluster` or `:joiners`, and a failure lists them in that order. The joiners' need is for all of them, in no particular zone.
+- A shortfall's `available` is the most of that need's replicas that could still have confirmed any one record, including a lean read's spares.
 - `:superseded` is a success. It's only reported if a replica showed the newer record before the outcome. The write may still be read, by a read that misses the newer record.
 
 ### Reads
 - A read doesn't ask a second replica for the record until the first has answered, failed or timed out, even at `:one`.
-- If the only replica with the newest version drops out of a read, the read carries on as if it had never answered, provided that the rest can meet the level.
+- A read waits for the newest record in its replicas' first answers. If the only replica with it drops out, the read carries on as if that one had never answered, provided that the rest can meet the level.
 - A read only has to be as new as each replica's first answer. If one answers a repair to version 2 by showing version 3, the read still gives version 2, lists that replica, and doesn't mention the newer record.
 - Once a read has given up on a replica, it sends it nothing more. What it had said still counts, as does a late answer, so it can confirm a record that another replica sends. But if it's stale it isn't repaired, so a read can fail though enough replicas have answered.
 - A `:failed` doesn't say which message it's for. So one for a repeat of an earlier message makes a read give up on a replica that owes it a later answer, and can fail the read.
 - A read that can no longer succeed still waits until it knows which need falls short. Say that a replica vouched for version 3 and dropped out of a handover, and a joiner then reports version 5. If the joiner sends it, the old cluster may be short, and if not, the joiners are.
+- A read that has failed asks no new replica, but still fetches and repairs.
 
 ### A lean read's spares
 These are the replicas in its level's zones that it hasn't asked or heard from.
@@ -36,13 +38,8 @@ These are the replicas in its level's zones that it hasn't asked or heard from.
 - A spare is asked for its fingerprint, and never once the read has an outcome.
 - While the read is waiting for a fingerprint or a record, no spare replaces a replica that reported a newer record and dropped out.
 - If a need can only be met by such a replica, the read asks the remaining spares one at a time, in any of the level's zones, since one of them may have that record.
-- A shortfall counts spares as available, since they could still have confirmed.
 
 ### Hints
-- A repair that's missed leaves no hint. The next read that asks that replica tries again.
+- A repair that's missed leaves no hint, even in a handover. The next read that asks that replica tries again.
 - Any reply that shows a replica to be up to date clears its hint for that key, even if the request has ended.
 - Deliveries go round a replica's hints, each carrying on from the last. A hint is sent in the round that's under way or the next, however many others are refused or arrive. Their order within a round isn't fixed.
-
-### Lost and stale data
-- Of two different writes with one version, a deletion wins, or else the value with the greater hash. Both can be reported as `:written`, and then one is gone without warning.
-- If a coordinator stops before a write has given up on a replica, there's no hint, even if the write had succeeded. That replica stays stale until a read repairs it. If it's listed first, every lean read at `:one` gives its old value until then, even one that was deleted.

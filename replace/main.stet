@@ -1,4 +1,4 @@
-// The example of a move in README.md, which main.tests keeps the same as this.
+// Follows README.md's procedure for a move, to replace c, which is dead, with d.
 import quorum { Cluster, Coordinator, MemoryReplica, Move, Outcome, Record, Replica, Step }
 
 // Stands in for your network. The replica named `down` can't be reached.

@@ -3,17 +3,10 @@ import system { FakeLog, FakeStdout }
 import ../tests/helpers { Bench, move_of, version }
 import ../tests/model { Plan }
 
-const readme: [u8] = embed "../README.md"
-const source: [u8] = embed "main.stet"
-
 test "a write outlives both of the replicas that confirmed it" {
   var stdout = FakeStdout.new()
   code = with Console = edit stdout, Log = FakeLog.new() { main() }
   expect code == 0 and stdout.out.utf8_lossy() == "blue, from b, d\n"
-}
-
-test "README.md shows this program" {
-  expect source.cut_bytes("import quorum").1 is some(program) and readme.contains(program)
 }
 
 // Runs a request to its end, which takes a timeout if it asks a replica that's silent.

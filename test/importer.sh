@@ -23,13 +23,19 @@ check_program() {
 
 as_importer demo/main.stet | check_program
 
-# Each example in README.md gives its output in the comments that end its lines.
+# The same, for an example that gives its output in the comments that end its lines.
+check_example() {
+  cat > "$work/example"
+  sed -n 's|.*)  // ||p' "$work/example" > "$work/expected"
+  check_program < "$work/example"
+}
+
+as_importer replace/main.stet | check_example
+
 count=$(grep -c '^```stet$' "$package/README.md")
 for number in $(seq "$count"); do
   awk -v wanted="$number" '/^```/ { on = /stet/ && ++seen == wanted; next } on' \
-    "$package/README.md" > "$work/example"
-  sed -n 's|.*)  // ||p' "$work/example" > "$work/expected"
-  check_program < "$work/example"
+    "$package/README.md" | check_example
 done
 
 as_importer tests/printing.tests > src/printing.tests
