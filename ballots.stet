@@ -15,7 +15,7 @@ pub type Ballot {
   pub readonly level: ProofOnly<Level>,
   quotas: List<Quota>,
 }
-  claim @everyone == @scope.everyone() and @is_accepted()
+  claim @everyone == @scope.everyone() and @scope.accepts(@level)
   claim every quota in @quotas { quota.scope == @scope }
   claim every names: List<Text> {
     @is_met_by(names) == every quota in @quotas { quota.is_met_by(names) }
@@ -45,7 +45,7 @@ pub fn Ballot.involves(self, at: Int) -> Bool {
   @quotas.any(quota => quota.counted[at])
 }
 
-pub inline fn Ballot.is_met(self, votes: [Bool]) -> Bool {
+pub fn Ballot.is_met(self, votes: [Bool]) -> Bool {
   require votes.size == @replicas().size
   claim result == @is_met_by(@voters(votes))
   claim if not result { @needs_more_than(votes) }
@@ -150,14 +150,11 @@ pub fn Ballot.voters(self, votes: [Bool]) -> List<Text> {
   names
 }
 
+// This and `reaches` are `opaque` to keep the proofs about reads from going through every level and
+// scope. Without that, they take about twice as long, and one of them needs --thorough.
 pub spec fn Ballot.is_met_by(self, names: [Text]) -> Bool {
   opaque
   @scope.is_met_by(@level, names)
-}
-
-spec fn Ballot.is_accepted(self) -> Bool {
-  opaque
-  @scope.accepts(@level)
 }
 
 pub spec fn Ballot.reaches(self, replica: Replica) -> Bool {

@@ -41,7 +41,6 @@ pub spec fn Operation.request(self) -> Request {
 }
 
 pub spec fn Operation.progress(self) -> Progress {
-  opaque
   match self {
     :reading(reading) => reading.progress()
     :writing(write) => write.progress()
@@ -70,7 +69,6 @@ pub spec fn Operation.bears_out(self, outcome: Outcome, replies: [Reply]) -> Boo
 
 // Whether the operation may send this step's messages and leave its hints, given these replies.
 pub spec fn Operation.may_send(self, step: Step, replies: [Reply]) -> Bool {
-  opaque
   match self {
     :reading(reading) => step.hints.size == 0
       and are_unsent(step.messages, reading.sent)
@@ -83,6 +81,5 @@ pub spec fn Operation.may_send(self, step: Step, replies: [Reply]) -> Bool {
 
 // Whether a read has no repairs left to do, given these replies. A write leaves hints instead.
 pub spec fn Operation.may_finish(self, replies: [Reply]) -> Bool {
-  opaque
   if self is :reading(reading) { reading.is_repaired_by(replies) }
 }

@@ -75,7 +75,6 @@ spec fn Progress.gives_up_fairly(self, before: Progress, replies: [Reply]) -> Bo
 // Whether the step only reports a failure if each set of replicas that would meet the level
 // includes one that's absent, or that has just let the request down.
 pub spec fn Progress.fails_fairly(self, replies: [Reply], step: Step) -> Bool {
-  opaque
   ballot = @request.ballot
   if step.outcome is some(outcome) and not outcome.is_success() {
     every names: List<Text> {

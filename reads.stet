@@ -213,7 +213,7 @@ fn Read.next_step(edit self) -> Step {
 }
 
 // Returns the outcome, if it's due.
-inline fn Read.conclude(edit self, has_newest: Bool) -> Outcome? {
+fn Read.conclude(edit self, has_newest: Bool) -> Outcome? {
   proved require @peers.any(peer => peer.is_awaited()) or (has_newest and @is_settled())
   claim identical(self, Read { ..old self, request: @request })
   claim @request.continues(old @request, [])
@@ -299,6 +299,9 @@ fn Read.repair(edit self) -> List<Message> {
     }
 
     invariant are_unsent(messages, @sent)
+
+    // Without this, the proof takes most of a minute to find.
+    invariant @has_asked(old self, messages)
 
     if @peers[at].needs_repair(record.fingerprint) {
       prove not (old self).is_done_with(@request.message(at, :store(record)))
