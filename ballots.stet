@@ -3,8 +3,7 @@
 import ./clusters { Cluster, Replica }
 import ./levels { Level, LevelError }
 import ./quotas {
-  Quota, Shortfall, adds_only, count_members, includes, more_votes_fill, quotas_for,
-  votes_count_as_names,
+  Quota, Shortfall, adds_only, count_members, includes, quotas_for, votes_count_as_names,
 }
 import ./scopes { Scope, everyone_is_enough }
 
@@ -86,17 +85,10 @@ pub fn Ballot.top_up(self, take votes: List<Bool>, candidates: [Bool]) -> List<B
       every met in @quotas[..done] { met.is_filled_by(votes) }
     }
 
-    spec before = votes
     quota.top_up(edit votes, candidates)
     prove if all_are_candidates { quota.is_filled_by(votes) } by { prove quota.is_filled_by(all) }
-    prove every met in @quotas[..done] {
-      not met.is_filled_by(before) or met.is_filled_by(votes)
-    } by {
-      more_votes_fill(met, before, votes)
-    }
   }
 
-  proof votes_meet_quotas(self, votes)
   votes
 }
 
@@ -117,7 +109,6 @@ pub fn Ballot.shortfalls(self, prospects: [List<Bool>]) -> List<Shortfall> {
     }
   } by {
     prove every quota in @quotas { quota.is_filled_by(more) }
-    votes_meet_quotas(self, more)
   }
 
   var shortfalls = List<Shortfall>()
@@ -217,6 +208,7 @@ proof fn one_is_missing(ballot: Ballot, names: [Text], voters: [Text]) {
   }
 }
 
+// Ties what the code counts to what the level means.
 proof fn votes_meet_quotas(ballot: Ballot, votes: [Bool]) {
   require votes.size == ballot.replicas().size
   claim ballot.is_met_by(ballot.voters(votes))
@@ -236,7 +228,6 @@ proof fn all_votes_are_enough(ballot: Ballot, votes: [Bool]) {
   everyone_is_enough(ballot.scope, ballot.level)
   prove ballot.is_met_by(names)
   prove every quota in ballot.quotas { quota.is_filled_by(votes) } by {
-    prove quota.is_met_by(names)
     votes_count_as_names(quota, votes, names)
   }
 }

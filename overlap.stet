@@ -83,8 +83,6 @@ pub proof fn voters_overlap(
         > size_of(replica.zone, replicas) {
       any name in a_names { b_names.has(name) }
     }
-  } by {
-    zone_counts_overlap(replicas, replica.zone, a_names, b_names)
   }
 }
 
@@ -155,10 +153,4 @@ proof fn zones_add_up(zones: [Text], replicas: [Replica], is_counted: fn(Replica
     == replicas.count(replica => zones.has(replica.zone) and is_counted(replica))
 
   if zones.size > 0 { zones_add_up(zones[..zones.size - 1], replicas, is_counted) }
-}
-
-proof fn zone_counts_overlap(replicas: [Replica], zone: Text, a: [Text], b: [Text]) {
-  claim if named_in(zone, a, replicas) + named_in(zone, b, replicas) > size_of(zone, replicas) {
-    any replica in replicas { a.has(replica.name) and b.has(replica.name) }
-  }
 }

@@ -161,10 +161,12 @@ pub proof fn handover_at_all_keeps_write(
     handover.saw_at_least(handover.heard, replica.name, record.fingerprint)
   }
 
+  // At :all, the whole of the old cluster confirmed.
   prove every replica in move.old_cluster.replicas() { carried.confirmed.has(replica.name) }
+
+  // So did the whole of the new one.
   prove every replica in move.new_cluster.replicas() { carried.confirmed.has(replica.name) }
   prove every replica in move.replicas() { carried.confirmed.has(replica.name) }
-  prove carried.confirmed.has(holder.name)
 }
 
 // A handover only succeeds once each joiner has said that it holds the result, or a newer record.

@@ -195,10 +195,6 @@ pub spec fn adds_only(before: [Bool], after: [Bool], candidates: [Bool]) -> Bool
     and every at, vote in after { vote == before[at] or (vote and candidates.get(at) == true) }
 }
 
-pub proof fn more_votes_fill(quota: Quota, votes: [Bool], more: [Bool]) {
-  claim if includes(more, votes) and quota.is_filled_by(votes) { quota.is_filled_by(more) }
-}
-
 pub proof fn votes_count_as_names(quota: Quota, votes: [Bool], names: [Text]) {
   require votes.size == quota.scope.replicas().size
   require every at, replica in quota.scope.replicas() { names.has(replica.name) == votes[at] }

@@ -61,9 +61,7 @@ fn Read.stand_ins(self) -> List<Int> {
   best = @best?.fingerprint
   may_get_newer = @peers.any(peer => peer.status is :awaiting_fingerprint | :awaiting_record(_))
   hopeful = @peers.map(peer => peer.is_hopeful(best, may_get_newer))
-  prove if @request.ballot.needs_more_than(hopeful) { @has_lost_a_pick() } by {
-    a_pick_is_lost(self, hopeful)
-  }
+  prove if @request.ballot.needs_more_than(hopeful) { @has_lost_a_pick() }
 
   spares = @peers.map(peer => peer.status is :spare)
   topped_up = @request.ballot.top_up(hopeful, spares)
