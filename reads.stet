@@ -219,6 +219,10 @@ fn Read.conclude(edit self, has_newest: Bool) -> Outcome? {
   claim @request.continues(old @request, [])
   claim @request.has_outcome == (old @request.has_outcome or result is not none)
   claim if old @request.has_outcome { result is none }
+  claim if has_newest and not @request.has_outcome {
+    @request.ballot.needs_more_than(@peers.map(peer => peer.confirms(@best?.fingerprint)))
+  }
+
   claim @request.has_outcome or @is_short_if_idle()
   claim @request.has_outcome or @peers.any(peer => peer.is_awaited() or peer.status is :spare)
   claim if result is some(outcome) and outcome.is_success() {

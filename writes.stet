@@ -97,6 +97,13 @@ fn Write.next_step(edit self, take hints: List<Hint>) -> Step {
 
 // Returns the outcome, if it's due. A write fails once too many replicas have missed it.
 fn Write.conclude(edit self) -> Outcome? {
+  claim identical(self, Write { ..old self, request: @request })
+  claim @request.continues(old @request, [])
+  claim @request.has_outcome == (old @request.has_outcome or result is not none)
+  claim if old @request.has_outcome { result is none }
+  claim @request.has_outcome
+    or @request.ballot.needs_more_than(@statuses.map(status => status is :confirmed))
+
   if @request.has_outcome { return none }
 
   confirmed = @statuses.map(status => status is :confirmed)
