@@ -35,8 +35,9 @@ fn Read.possible_records(self) -> List<Fingerprint?> {
     if lost.status is :absent
         and lost.report is some(report)
         and is_older(best, report.newest)
+        and not records.has(report.newest)
         and @peers.any(peer => peer.could_send(report.newest, best)) {
-      records.push_unique(report.newest)
+      records.push(report.newest)
     }
   }
 
