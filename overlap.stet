@@ -86,7 +86,7 @@ pub proof fn voters_overlap(
   }
 }
 
-// The pairs that README.md names, which overlap in any cluster that accepts them.
+// The pairs that PROOFS.md names, which overlap in any cluster that accepts them.
 pub proof fn usual_levels_overlap(a: Level, b: Level, cluster: Cluster) {
   require a.suits(cluster) and b.suits(cluster)
   require match (a, b) {
